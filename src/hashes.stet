@@ -1,0 +1,34 @@
+// The hashes that a tree is made of. Changing any of them would void every receipt ever issued.
+import sha256 { sha256, sha256_of }
+
+pub type Hash = [u8; 32]
+
+// Random bytes in a leaf, so that whoever is shown the leaf can't test a guess at its document.
+pub type Salt = [u8; 16]
+
+const leaf_prefix: u8 = 0
+const inner_prefix: u8 = 1
+
+// The sibling of the last node in a level of odd size. Nothing is known to hash to it. Pairing that
+// node with itself instead would give it a second position in the tree.
+pub const padding: Hash = [0; 32]
+
+spec fn leaf_input(salt: Salt, document: Hash) -> [u8] { [u8(0)] + salt[..] + document[..] }
+spec fn inner_input(left: Hash, right: Hash) -> [u8] { [u8(1)] + left[..] + right[..] }
+
+pub fn leaf(salt: Salt, document: Hash) -> Hash {
+  claim result[..] == sha256_of(leaf_input(salt, document))
+
+  sha256(concat([[leaf_prefix], salt, document]))
+}
+
+pub fn inner(left: Hash, right: Hash) -> Hash {
+  claim result[..] == sha256_of(inner_input(left, right))
+
+  sha256(concat([[inner_prefix], left, right]))
+}
+
+// So passing a leaf as an inner node would take a collision in SHA-256.
+pub proof fn leaf_and_inner_inputs_differ(salt: Salt, document: Hash, left: Hash, right: Hash) {
+  claim leaf_input(salt, document)[0] != inner_input(left, right)[0]
+}
