@@ -82,3 +82,80 @@ pub fn Tree.new(take leaves: List<Hash>) -> Tree {
 
 pub fn Tree.leaves(self) -> [Hash] { @levels[0] }
 pub fn Tree.root(self) -> Hash { @levels[@levels.size - 1][0] }
+
+// The index, in its level, of the node that's `level` levels above the leaf at `position`.
+pub spec fn index_above(position: Int, level: Int) -> Int {
+  decreases max(level, 0)
+
+  if level <= 0 { position } else { index_above(position, level - 1) / 2 }
+}
+
+// What replaying a path means: the node that it gives at `level`.
+pub spec fn node_above(leaf: Hash, position: Int, siblings: [Hash], level: Int) -> Hash {
+  decreases max(level, 0)
+
+  if level <= 0 or level > siblings.size { return leaf }
+  below = node_above(leaf, position, siblings, level - 1)
+  if index_above(position, level - 1) % 2 == 0 {
+    hashes.inner(below, siblings[level - 1])
+  } else {
+    hashes.inner(siblings[level - 1], below)
+  }
+}
+
+// Returns the node that a path gives at each level, from the leaf to the root.
+pub fn replay(leaf: Hash, position: Size, siblings: [Hash]) -> List<Hash> {
+  claim result.size == siblings.size + 1
+  claim every k in 0..result.size { result[k] == node_above(leaf, position, siblings, k) }
+
+  var nodes: List<Hash> = [leaf], index = position
+  for level, sibling in siblings {
+    invariant nodes.size == level + 1 and index == index_above(position, level)
+    invariant every k in 0..nodes.size { nodes[k] == node_above(leaf, position, siblings, k) }
+
+    node = nodes[level]
+    nodes.push(
+      if index % 2 == 0 { hashes.inner(node, sibling) } else { hashes.inner(sibling, node) }
+    )
+    index /= 2
+  }
+
+  nodes
+}
+
+// Returns the path of the leaf at `position`: its sibling at each level below the root.
+pub fn Tree.siblings(self, position: Size) -> List<Hash> {
+  require position < @leaves().size
+  claim result.size == halvings(@leaves().size)
+  claim node_above(@leaves()[position], position, result, result.size) == @root()
+
+  var siblings = List<Hash>(), index = position
+  for level in 0..@levels.size - 1 {
+    invariant siblings.size == level and index == index_above(position, level)
+    invariant index < @levels[level].size
+    invariant @starts_path(position, siblings)
+
+    siblings.push(sibling_at(@levels[level], index))
+    index /= 2
+  }
+
+  proof @replay_follows_levels(position, siblings, siblings.size)
+  siblings
+}
+
+spec fn Tree.starts_path(self, position: Int, siblings: [Hash]) -> Bool {
+  siblings.size < @levels.size and every k in 0..siblings.size {
+    0 <= index_above(position, k) < @levels[k].size
+      and siblings[k] == sibling_at(@levels[k], index_above(position, k))
+  }
+}
+
+proof fn Tree.replay_follows_levels(self, position: Size, siblings: [Hash], level: Size) {
+  require position < @leaves().size, level <= siblings.size, @starts_path(position, siblings)
+  claim 0 <= index_above(position, level) < @levels[level].size
+  claim node_above(@leaves()[position], position, siblings, level)
+    == @levels[level][index_above(position, level)]
+  decreases level
+
+  if level > 0 { @replay_follows_levels(position, siblings, level - 1) }
+}

@@ -28,3 +28,9 @@ test "the root matches a top-down model" {
   while width < leaves.size { width *= 2 }
   expect Tree(leaves).root() == model_node(leaves, 0, width)
 }
+
+expect Tree([a]).siblings(0).is_empty()
+expect Tree([a, b, c]).siblings(1) == [a, inner(c, padding)]
+expect Tree([a, b, c]).siblings(2) == [padding, inner(a, b)]
+
+expect replay(b, 1, [a, c]) == [b, inner(a, b), inner(inner(a, b), c)]
