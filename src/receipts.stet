@@ -1,0 +1,116 @@
+// Issues the receipts of a batch, and checks one against what the ledger holds.
+import json { Json }
+import ./hashes { Hash, Salt }
+import ./tree { Tree, halvings, node_above }
+
+pub type BatchSize = Size where it >= 1
+pub type EntryNumber = Int where it >= 1
+
+// All that the ledger learns about a batch's documents.
+pub data Anchor { root: Hash, batch_size: BatchSize }
+
+// The start of a node's hash. It's too short to prove anything, and only locates a mismatch.
+type Mark = [u8; 4]
+
+fn mark_of(node: Hash) -> Mark { [node[0], node[1], node[2], node[3]] }
+
+pub type Receipt {
+  pub readonly entry: EntryNumber,
+  pub readonly batch_size: BatchSize,
+  pub readonly position: Size,
+  salt: Salt,
+  siblings: List<Hash>,
+  marks: List<Mark>,  // of the document's own node, at each level below the root
+}
+  claim @position < @batch_size
+  claim @siblings.size == tree.height(@batch_size) and @marks.size == @siblings.size
+
+pub Receipt is Json { is_saved = true }
+
+pub fn Receipt.encode(self) -> Text {
+  claim json.try_decode<Receipt>(result) == self
+
+  json.encode(self)
+}
+
+pub spec fn Receipt.node_at(self, document: Hash, level: Int) -> Hash {
+  node_above(hashes.leaf(@salt, document), @position, @siblings, level)
+}
+
+pub spec fn Receipt.replays_to(self, document: Hash, root: Hash) -> Bool {
+  @node_at(document, @siblings.size) == root
+}
+
+pub spec fn Receipt.matches_at(self, document: Hash, root: Hash, level: Int) -> Bool {
+  if 0 <= level < @marks.size {
+    mark_of(@node_at(document, level)) == @marks[level]
+  } else {
+    @replays_to(document, root)
+  }
+}
+
+pub type Verdict = yes | other_batch_size | mismatch(level: Size)
+
+pub fn Receipt.check(self, document: Hash, anchor: Anchor) -> Verdict {
+  // Nothing but the whole anchored root gets a yes, whatever the marks say.
+  claim if result is :yes {
+    @replays_to(document, anchor.root) and @position < anchor.batch_size
+  }
+
+  claim (result is :other_batch_size) == (@batch_size != anchor.batch_size)
+  claim if result is :yes {
+    every level in 0..=@siblings.size { @matches_at(document, anchor.root, level) }
+  }
+
+  claim if result is :mismatch(first) {
+    first <= @siblings.size
+      and not @matches_at(document, anchor.root, first)
+      and every level in 0..first { @matches_at(document, anchor.root, level) }
+  }
+
+  if @batch_size != anchor.batch_size { return :other_batch_size }
+  nodes = tree.replay(hashes.leaf(@salt, document), @position, @siblings)
+  for level, mark in @marks {
+    if mark_of(nodes[level]) != mark { return :mismatch(level) }
+  }
+
+  top = @siblings.size
+  if nodes[top] == anchor.root { :yes } else { :mismatch(top) }
+}
+
+// `hash` is the SHA-256 of the file's contents. The name isn't sealed.
+pub data Document { name: Text, hash: Hash, salt: Salt }
+
+pub type Batch { pub readonly documents: List<Document>, tree: Tree }
+  claim @tree.leaves().size == @documents.size
+  claim every i, document in @documents {
+    @tree.leaves()[i] == hashes.leaf(document.salt, document.hash)
+  }
+
+pub fn Batch.new(take documents: List<Document>) -> Batch {
+  require documents.size > 0
+  claim result.documents == old documents
+
+  leaves = documents.map(document => hashes.leaf(document.salt, document.hash))
+  Batch { documents, tree: Tree(leaves) }
+}
+
+pub fn Batch.anchor(self) -> Anchor { Anchor { root: @tree.root(), batch_size: @documents.size } }
+
+pub fn Batch.receipt(self, position: Size, entry: EntryNumber) -> Receipt {
+  require position < @documents.size
+  claim result.entry == entry and result.position == position
+  claim result.replays_to(@documents[position].hash, @anchor().root)
+  claim result.check(@documents[position].hash, @anchor()) == :yes
+
+  siblings = @tree.siblings(position)
+  nodes = tree.replay(@tree.leaves()[position], position, siblings)
+  Receipt {
+    entry,
+    batch_size: @documents.size,
+    position,
+    salt: @documents[position].salt,
+    marks: nodes[..siblings.size].map(mark_of),
+    siblings,
+  }
+}

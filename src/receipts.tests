@@ -1,0 +1,74 @@
+import sha256 { sha256 }
+
+fn batch_of(contents: [Text]) -> Batch {
+  Batch(List.filled_by(contents.size, i => Document {
+    name: "{i}",
+    hash: sha256(contents[i]),
+    salt: [u8(i); 16],
+  }))
+}
+
+// It has an odd size, an empty document and a duplicate. Its tree has three levels above the
+// leaves.
+fn five() -> Batch { batch_of(["deed", "", "will", "deed", "lease"]) }
+
+test "a receipt fits its own document, and no other" {
+  batch = batch_of(List.filled_by(each(1..=33), i => "document {i}"))
+  for position in 0..batch.documents.size {
+    receipt = json.decode_strict<Receipt>(batch.receipt(position, 7).encode())
+    for other, document in batch.documents {
+      expect receipt.check(document.hash, batch.anchor())
+        == if other == position { :yes } else { :mismatch(0) }
+    }
+  }
+}
+
+test "a receipt doesn't show that its neighbor is a duplicate" {
+  batch = batch_of(["deed", "deed"])
+  expect batch.receipt(0, 1).siblings != batch.receipt(1, 1).siblings
+}
+
+test "a wrong sibling shows at the level above it" {
+  level = each(0..3)
+  var receipt = five().receipt(each(0, 3), 1)
+  receipt.siblings[level][31] ^= 1
+  expect receipt.check(sha256("deed"), five().anchor()) == :mismatch(level + 1)
+}
+
+test "a wrong position shows above the level where it takes the wrong side" {
+  level = each(0..3)
+  moved = Receipt { ..five().receipt(0, 1), position: 1 << level }
+  expect moved.check(sha256("deed"), five().anchor()) == :mismatch(level + 1)
+}
+
+test "a wrong mark shows at its own level" {
+  level = each(0..3)
+  var receipt = five().receipt(1, 1)
+  receipt.marks[level][3] ^= 1
+  expect receipt.check(sha256(""), five().anchor()) == :mismatch(level)
+}
+
+test "a forger's own receipt stops matching at the root" {
+  forged = batch_of(["forged deed", "", "will", "deed", "lease"]).receipt(0, 1)
+  expect forged.check(sha256("forged deed"), five().anchor()) == :mismatch(3)
+}
+
+test "a receipt can't claim another batch size, even one of the same height" {
+  receipt = Receipt { ..five().receipt(0, 1), batch_size: each(6, 7, 8) }
+  expect receipt.check(sha256("deed"), five().anchor()) == :other_batch_size
+}
+
+test "a receipt whose shape is wrong can't be read" {
+  (before, after) = each(
+    (`"position":0`, `"position":5`),
+    (`"position":0`, `"position":-1`),
+    (`"batch_size":5`, `"batch_size":4`),
+    (`"batch_size":5`, `"batch_size":9`),
+    (`"batch_size":5`, `"batch_size":0`),
+    (`"batch_size":5`, `"batch_size":72057594037927936`),
+    (`"entry":1`, `"entry":0`),
+    (`"marks":[`, `"marks":["AAAAAA==",`),
+  )
+  text = five().receipt(0, 1).encode().replace(before, after)
+  expect json.decode_strict<Receipt>(text) fails json.Error { .. }
+}
