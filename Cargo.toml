@@ -1,0 +1,12 @@
+[package]
+name = "glue"
+edition = "2024"
+rust-version = "1.89"  # for File::lock
+
+# This lets cargo and your editor find the glue. stet builds each module's file, whichever is named here.
+[lib]
+path = "src/ledger.rs"
+
+[workspace]
+
+[dependencies]

@@ -1,0 +1,180 @@
+//! The Rust side of ledger.stet.
+//!
+//! The ledger is one text file whose lines all have the same size, and line n holds entry n:
+//!
+//!     NUMBER BATCH_SIZE UNIX_SECONDS ROOT CRC32
+//!
+//! Bytes are only ever added. A line that a crash cut short can't be told from a confirmed one that
+//! was damaged later, so it's padded and left in place, and its number isn't used again.
+
+// stet writes this module, which has the types of ledger.stet.
+mod stet;
+
+use std::collections::HashMap;
+use std::error::Error;
+use std::fs::{self, File, OpenOptions};
+use std::io::{ErrorKind, Write};
+use std::os::unix::fs::{FileExt, MetadataExt};
+use std::path::{Path, PathBuf};
+use std::sync::Mutex;
+use std::time::{Duration, SystemTime, UNIX_EPOCH};
+use stet::{Anchor, Entry};
+
+type Result<T> = std::result::Result<T, Box<dyn Error>>;
+
+const FILE_NAME: &str = "anchors.ledger";
+const LINE_BYTES: usize = 20 + 1 + 20 + 1 + 20 + 1 + 64 + 1 + 8 + 1;
+
+pub struct Session {
+    log: Mutex<Log>,
+}
+
+impl Session {
+    pub fn open(folder: &str) -> Result<Session> {
+        let path = Path::new(folder).join(FILE_NAME);
+        let file = OpenOptions::new().read(true).append(true).create(true).open(&path)?;
+        File::open(folder)?.sync_all()?; // The file's name has to survive a power cut too.
+        let log = Log { path, file, bytes_read: 0, by_root: HashMap::new() };
+        Ok(Session { log: Mutex::new(log) })
+    }
+
+    pub fn append(&self, anchor: &Anchor, now: SystemTime) -> Result<Entry> {
+        let mut log = self.log.lock().expect("an earlier append panicked");
+
+        // Other sessions wait here. The system releases the lock if this process dies.
+        log.file.lock()?;
+        let entry = log.append(anchor, now);
+        log.file.unlock()?;
+        entry
+    }
+}
+
+pub fn find(folder: &str, number: i64) -> Result<Option<Entry>> {
+    let file = File::open(Path::new(folder).join(FILE_NAME))?;
+    let start = (u128::try_from(number)? - 1) * LINE_BYTES as u128;
+    if start >= file.metadata()?.len().into() {
+        return Ok(None);
+    }
+
+    let entry = read_entry(&file, start.try_into()?)?;
+    entry.map(Some).ok_or_else(|| format!("entry {number} is damaged").into())
+}
+
+struct Log {
+    path: PathBuf,
+    file: File,
+    bytes_read: u64,
+    by_root: HashMap<[u8; 32], Entry>,
+}
+
+impl Log {
+    /// The caller holds the file's lock.
+    fn append(&mut self, anchor: &Anchor, now: SystemTime) -> Result<Entry> {
+        self.pad_torn_line()?;
+        self.catch_up()?;
+        let entry = match self.by_root.get(&anchor.root) {
+            Some(entry) if entry.anchor == *anchor => entry.clone(),
+            Some(_) => return Err("that root is already anchored with another batch size".into()),
+            None => {
+                let seconds = now.duration_since(UNIX_EPOCH)?.as_secs();
+                let entry = Entry {
+                    number: number_at(self.bytes_read),
+                    anchor: anchor.clone(),
+                    sealed_at: UNIX_EPOCH + Duration::from_secs(seconds),
+                };
+                self.file.write_all(format_line(&entry).as_bytes())?;
+                entry
+            }
+        };
+
+        // An entry that was found needs this too, since its writer may have died before syncing.
+        self.file.sync_all()?;
+        self.check_still_in_place()?;
+        Ok(entry)
+    }
+
+    fn pad_torn_line(&mut self) -> Result<()> {
+        let torn_bytes = (self.file.metadata()?.len() % LINE_BYTES as u64) as usize;
+        if torn_bytes > 0 {
+            let padding = " ".repeat(LINE_BYTES - torn_bytes - 1) + "\n";
+            self.file.write_all(padding.as_bytes())?;
+        }
+        Ok(())
+    }
+
+    /// Reads the lines that have been added since the last call, by this session or another.
+    fn catch_up(&mut self) -> Result<()> {
+        let size = self.file.metadata()?.len();
+        if size < self.bytes_read {
+            return Err("the ledger lost entries while it was open".into());
+        }
+
+        while self.bytes_read < size {
+            if let Some(entry) = read_entry(&self.file, self.bytes_read)? {
+                self.by_root.insert(entry.anchor.root, entry);
+            }
+            self.bytes_read += LINE_BYTES as u64;
+        }
+        Ok(())
+    }
+
+    /// An entry in a file that has been removed or replaced is one that no verifier will see.
+    fn check_still_in_place(&self) -> Result<()> {
+        let (open, named) = (self.file.metadata()?, fs::metadata(&self.path)?);
+        if (open.dev(), open.ino()) != (named.dev(), named.ino()) {
+            return Err("the ledger was replaced while it was open".into());
+        }
+        Ok(())
+    }
+}
+
+/// The number of the entry whose line begins at this offset.
+fn number_at(start: u64) -> i64 {
+    (start / LINE_BYTES as u64) as i64 + 1
+}
+
+/// Returns none if the line at this offset is torn, damaged or out of place.
+fn read_entry(file: &File, start: u64) -> Result<Option<Entry>> {
+    let mut line = [0; LINE_BYTES];
+    match file.read_exact_at(&mut line, start) {
+        Ok(()) => Ok(parse_line(&line).filter(|entry| entry.number == number_at(start))),
+        Err(error) if error.kind() == ErrorKind::UnexpectedEof => Ok(None),
+        Err(error) => Err(error.into()),
+    }
+}
+
+fn format_line(entry: &Entry) -> String {
+    let Entry { number, anchor: Anchor { root, batch_size }, sealed_at } = entry;
+    let seconds = sealed_at.duration_since(UNIX_EPOCH).expect("no entry is before 1970").as_secs();
+    let root: String = root.iter().map(|byte| format!("{byte:02x}")).collect();
+    let fields = format!("{number:020} {batch_size:020} {seconds:020} {root}");
+    format!("{fields} {:08x}\n", crc32(fields.as_bytes()))
+}
+
+fn parse_line(line: &[u8]) -> Option<Entry> {
+    let mut fields = str::from_utf8(line).ok()?.split(' ');
+    let number = fields.next()?.parse().ok()?;
+    let batch_size = fields.next()?.parse().ok()?;
+    let sealed_at = UNIX_EPOCH.checked_add(Duration::from_secs(fields.next()?.parse().ok()?))?;
+    let digits = fields.next()?;
+    let mut root = [0; 32];
+    for (index, byte) in root.iter_mut().enumerate() {
+        *byte = u8::from_str_radix(digits.get(2 * index..2 * index + 2)?, 16).ok()?;
+    }
+
+    // Writing it again checks the CRC and the layout at once.
+    let entry = Entry { number, anchor: Anchor { root, batch_size }, sealed_at };
+    (format_line(&entry).as_bytes() == line).then_some(entry)
+}
+
+/// The CRC of zlib and PNG. It catches accidents, and is no defense against a forger.
+fn crc32(bytes: &[u8]) -> u32 {
+    let mut crc = u32::MAX;
+    for &byte in bytes {
+        crc ^= u32::from(byte);
+        for _ in 0..8 {
+            crc = if crc & 1 == 1 { (crc >> 1) ^ 0xedb8_8320 } else { crc >> 1 };
+        }
+    }
+    !crc
+}

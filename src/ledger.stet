@@ -1,0 +1,23 @@
+// The append-only ledger, which ledger.rs keeps in a process of its own.
+import glue
+import grants
+import ./receipts { Anchor, EntryNumber }
+
+// `sealed_at` is in whole seconds.
+pub data Entry { number: EntryNumber, anchor: Anchor, sealed_at: Moment }
+
+// Holds the ledger's file open across appends. Several sessions can share a ledger.
+pub foreign type Session
+
+pub port Ledger {
+  // Creates the ledger if the folder has none.
+  Session.open(folder: grants.Writable) -> Session fails glue.LibraryError
+
+  // Returns the anchor's entry once that's safely on disk. An anchor that's there already keeps the
+  // entry that it has, so a call whose answer was lost can be made again.
+  Session.append(self, anchor: Anchor, now: Moment) within 60s
+    -> ok(Entry) | failed(glue.LibraryError)
+
+  // Returns none if the ledger ends before that entry, and fails if the entry is damaged.
+  find(folder: grants.Readable, number: EntryNumber) readonly -> Entry? fails glue.LibraryError
+}

@@ -1,0 +1,50 @@
+// These tests call the real Rust library, in its sandbox.
+import tasks
+
+const noon = Moment.from_seconds(1_799_323_200)
+
+fn anchor(n: u8) -> Anchor { Anchor { root: [n; 32], batch_size: Int(n) + 1 } }
+
+fn Session.add(self, n: u8, now: Moment = noon) -> Entry {
+  :ok(entry) = @append(anchor(n), now) else panic("the append failed")
+  entry
+}
+
+test "one session numbers its entries in order, and they can be found" {
+  session = Session.open(grants.writable("ledger"))
+  for n in 1..=20 { expect session.add(u8(n)).number == n }
+  for n in 1..=20 {
+    expect Ledger.find(grants.readable("ledger"), n)
+      == Entry { number: n, anchor: anchor(u8(n)), sealed_at: noon }
+  }
+
+  expect Ledger.find(grants.readable("ledger"), 21) is none
+  expect Ledger.find(grants.readable("ledger"), Int.max_value()) is none
+}
+
+test "a reopened session goes on, and an anchor that's sent again keeps its entry" {
+  first = Session.open(grants.writable("ledger")).add(1)
+  reopened = Session.open(grants.writable("ledger"))
+  expect reopened.add(1, noon + 1h) == first
+  expect reopened.add(2).number == 2
+}
+
+test "a root can't be anchored with two batch sizes" {
+  session = Session.open(grants.writable("ledger"))
+  _ = session.add(1)
+  expect session.append(Anchor { ..anchor(1), batch_size: 9 }, noon) is :failed(_)
+}
+
+test "sessions that append at the same time get different numbers" {
+  sessions = [Session.open(grants.writable("ledger")), Session.open(grants.writable("ledger"))]
+  numbers = List.filled_by(20, i => i + 1)
+  entries = tasks.map(numbers, n => sessions[n % 2].add(u8(n)))
+  expect entries.map(entry => entry.number).sorted() == numbers
+  for entry in entries {
+    expect Ledger.find(grants.readable("ledger"), entry.number) == entry
+  }
+}
+
+test "a folder with no ledger isn't taken for an empty one" {
+  expect Ledger.find(grants.readable("ledger"), 1) fails glue.LibraryError { .. }
+}
