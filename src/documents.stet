@@ -1,0 +1,52 @@
+// Reads documents from disk.
+import cores
+import io
+import sha256 { Sha256 }
+import ./hashes { Hash, Salt }
+import ./receipts { Document }
+
+pub type BatchError = empty | not_a_file(name: Text)
+
+pub BatchError is Shown {
+  fn text(self) -> LogLine {
+    match self {
+      :empty => "the batch has no documents"
+      :not_a_file(name) => "{name} is a link or a special file, and not a document"
+    }
+  }
+}
+
+// Fails if the file changes meanwhile, since the hash might then be of no version of it.
+pub fn hash_file(path: Path) -> Hash {
+  file = io.open(path)
+  file.fail_if_changed(() => {
+    var hash = Sha256.new()
+    file.read_with(chunk => hash.add(chunk))
+    hash.digest()
+  })
+}
+
+fn new_salt() -> Salt {
+  var salt: Salt = [0; 16]
+  for i, byte in Random.bytes(salt.size) { salt[i] = byte }
+  salt
+}
+
+// Returns every file in and below the folder, sorted by name. Nothing is skipped: whatever can't be
+// sealed fails the whole batch.
+pub fn read_batch(folder: Path) -> List<Document> {
+  claim if succeeds { result.size > 0 }
+
+  var files = io.walk(folder, enter: _ => true)
+  files.retain(entry => entry.stat.kind != :folder)
+  if files.is_empty() { fail BatchError.empty }
+  if files.first_where(entry => entry.stat.kind != :file) is some(other) {
+    fail BatchError.not_a_file(other.name)
+  }
+
+  cores.map(files, file => Document {
+    name: file.name,
+    hash: hash_file(file.path),
+    salt: new_salt(),
+  })
+}
