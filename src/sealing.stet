@@ -1,0 +1,98 @@
+// Anchors a batch in the ledger, and then saves its receipts.
+import file_trees
+import io
+import system
+import ./documents
+import ./ledger { Entry, Ledger, Session }
+import ./receipts { Anchor, Batch }
+
+const receipt_suffix = ".receipt"
+
+// The longest name that the usual file systems allow.
+const max_file_name_bytes = 255
+
+pub type SealError =
+  | has_receipts(folder: Text)
+  | no_receipt_name(document: Text)
+  | ledger_failed(message: Text)
+  | unconfirmed
+  | wrong_confirmation
+  | receipts_unsaved(entry: Int, reason: Text)
+
+pub SealError is Shown {
+  fn text(self) -> LogLine {
+    match self {
+      :has_receipts(folder) => "{folder} already exists, and receipts are never replaced"
+      :no_receipt_name(document) => "rename {document}: its receipt's name is too long or is taken"
+      :ledger_failed(message) => "the ledger failed: {system.unquoted_line(message)}"
+      :unconfirmed => "the ledger didn't confirm the root"
+      :wrong_confirmation => "the ledger confirmed another batch's root"
+      :receipts_unsaved(entry, reason) => "it's anchored in entry {entry}, but saving its receipts failed: {system.unquoted_line(reason)}"
+    }
+  }
+}
+
+// Seals the documents in `folder`. Their receipts go in the new folder `to`.
+pub fn seal(session: Session, folder: Path, to: Path) -> Entry {
+  claim if succeeds { save_receipts returned _ }
+
+  // An entry can't be taken back, so first look for what would stop the receipts from being saved.
+  if io.stat_no_follow(to) is not none { fail SealError.has_receipts("{to}") }
+  batch = Batch(documents.read_batch(folder))
+  check_receipt_names(batch.documents.map(document => document.name[..]))
+
+  entry = confirm(session, batch.anchor())
+  save_receipts(batch, entry, to) catch e {
+    fail SealError.receipts_unsaved(entry.number, e.operator_message())
+  }
+
+  entry
+}
+
+// The receipt of a document named deed can't be saved if the batch also has a folder deed.receipt.
+fn check_receipt_names(names: [Str]) {
+  var folders = Set<Text>()
+  for name in names {
+    var below = name
+    while below.cut_last('/') is (above, some(_)) {
+      folders.add(above)
+      below = above
+    }
+  }
+
+  for name in names {
+    receipt = name + receipt_suffix
+    (_, some(file_name)) = "/{receipt}".cut_last('/') else panic("it starts with a slash")
+    if system.raw_name_bytes(file_name).size > max_file_name_bytes or folders.has(receipt) {
+      fail SealError.no_receipt_name(name)
+    }
+  }
+}
+
+fn confirm(session: Session, anchor: Anchor) -> Entry {
+  match session.append(anchor, Clock.now()) {
+    :ok(entry) => if entry.anchor == anchor { entry } else { fail SealError.wrong_confirmation }
+    :failed(error) => fail SealError.ledger_failed(error.message)
+    :timed_out | :canceled | :malformed => fail SealError.unconfirmed
+  }
+}
+
+// The folder appears whole or not at all. It mirrors the batch, so the limits that guard against a
+// hostile archive are lifted.
+fn save_receipts(batch: Batch, entry: Entry, to: Path) {
+  options = system.TreeOptions {
+    max_total_bytes: Size.largest(),
+    max_entries: Size.largest(),
+    max_name_bytes: Size.largest(),
+    max_depth: Size.largest(),
+    allow_control_chars: true,
+    mode: 0o666,
+  }
+
+  file_trees.save_tree_with(to, options, (edit folder) => {
+    for position, document in batch.documents {
+      text = batch.receipt(position, entry.number).encode()
+      folder.add_file(document.name + receipt_suffix, fill: add => add("{text}\n"))
+    }
+  })
+}

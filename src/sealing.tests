@@ -1,0 +1,79 @@
+// These tests use the real ledger library, and a fake disk for the documents and receipts.
+import glue
+import grants
+import json
+import sha256 { sha256 }
+import system { FakeDisk }
+import unix
+import ./receipts { Receipt }
+
+const contents: List<(Text, Text)> = [("box/deed", "same"), ("empty", ""), ("will", "same")]
+
+fn disk_with_batch() -> FakeDisk {
+  var disk = FakeDisk.new()
+  for (name, text) in contents { disk.files["day/{name}"] = copy text.bytes }
+  disk
+}
+
+with Fs, Disk, FileInfo, FileControl = disk_with_batch(), Process = unix.FakeProcess.new()
+
+fn open_session() -> Session { Session.open(grants.writable("ledger")) }
+
+fn expect_good_receipts(entry_number: Int) {
+  entry = Ledger.find(grants.readable("ledger"), entry_number) else panic("there's no such entry")
+  for (name, text) in contents {
+    receipt = json.decode_strict<Receipt>(Fs.files["out/{name}.receipt"])
+    expect receipt.entry == entry_number and receipt.check(sha256(text), entry.anchor) == :yes
+  }
+}
+
+test "every document gets a receipt for the root that the ledger holds" {
+  expect seal(open_session(), "day", "out").number == 1
+  expect_good_receipts(1)
+}
+
+test "the ledger confirms the root before any receipt file appears" {
+  _ = seal(open_session(), "day", "out")
+  expect Fs.mkdir called and Disk.write_at called
+  expect before Fs.mkdir(_, _) { Ledger.append returned :ok(_) }
+  expect before Disk.write_at(_, _, _) { Ledger.append returned :ok(_) }
+}
+
+test "without a confirmation, nothing is written" {
+  stranger = Entry {
+    number: 1,
+    anchor: Anchor { root: [7; 32], batch_size: 3 },
+    sealed_at: Clock.now(),
+  }
+
+  Ledger.append.answer_next(
+    each(:failed(glue.LibraryError { message: "full" }), :timed_out, :canceled, :ok(stranger))
+  )
+  expect seal(open_session(), "day", "out") fails SealError
+  expect io.list_names(".") == ["day"]
+}
+
+test "old receipts are left alone, and nothing is anchored" {
+  Fs.files["out/will.receipt"] = copy "old".bytes
+  expect seal(open_session(), "day", "out") fails SealError.has_receipts("out")
+  expect Ledger.append never called
+}
+
+test "a name that no receipt can have is refused before anything is anchored" {
+  long = "box/" + "x".repeat(248)
+  (added, refused) = each((copy long, copy long), ("will.receipt/a/b", "will"))
+  Fs.files["day/{added}"] = []
+  expect seal(open_session(), "day", "out") fails SealError.no_receipt_name(refused)
+  expect Ledger.append never called
+}
+
+test "a full disk leaves no receipts, and the batch can be sealed again" {
+  session = open_session()
+  Fs.free_bytes = 300
+  expect seal(session, "day", "out") fails SealError.receipts_unsaved(1, _)
+  expect not io.exists("out")
+
+  Fs.free_bytes = 1_000_000
+  _ = seal(session, "day", "out")
+  expect_good_receipts(2)
+}
