@@ -1,4 +1,5 @@
 // receipts seal BATCH... --ledger FOLDER --out FOLDER
+// receipts verify DOCUMENT RECEIPT --against FOLDER
 import cli
 import codec
 import error
@@ -7,10 +8,12 @@ import io
 import system
 import ./ledger { Session }
 import ./sealing
+import ./verifying
 
 // Seals batches of documents in a ledger, and gives each document a receipt.
 type Command =
   | seal(batches: Batches, Seal)  // anchor each batch folder, and write its receipts
+  | verify(document: cli.File, receipt: cli.File, Verify)  // say whether a document was sealed
 
 type Batches = List<cli.File> where it.size > 0
 
@@ -19,9 +22,16 @@ data Seal {
   out: cli.File,     // gets a folder of receipts for each batch, with the batch's name
 }
 
+// Folders are granted by their option's name, so one named --ledger would be writable here too.
+data Verify {
+  against: cli.File,  // the ledger's folder, or a copy that you trust
+}
+
 Command is cli.Cli
+Verify is cli.Cli { against as "--against FOLDER" }
 Seal is cli.Cli { ledger as "--ledger FOLDER", out as "--out FOLDER" }
 
+const exit_no: u8 = 1
 const exit_failed: u8 = 2
 
 fn report_failure(message: Str) -> u8 {
@@ -75,10 +85,18 @@ fn seal(batches: [cli.File], options: Seal) -> u8 {
   0
 }
 
+fn verify(document: cli.File, receipt: cli.File, options: Verify) -> u8 {
+  answer =
+    verifying.verify(document.path(), receipt.path(), grants.readable(options.against.path()))
+  io.write_stdout("{answer.line()}\n")
+  if answer.is_yes() { 0 } else { exit_no }
+}
+
 fn main() -> u8 {
   command = cli.read<Command>("receipts") catch e { return cli.report(e) }
   match command {
     :seal(batches, options) => seal(batches, options)
+    :verify(document, receipt, options) => verify(document, receipt, options)
   } catch e {
     report_failure("{e}")
   }

@@ -1,5 +1,5 @@
 // These tests run the real main and the real ledger library, on a simulated machine.
-import server/scenarios { CommandResult, read_file, run_command }
+import server/scenarios { CommandResult, read_file, run_command, write_file }
 import ./ledger { Ledger }
 
 fn with_two_batches(scene: fn()) {
@@ -25,6 +25,7 @@ test "each batch gets the next entry, and a folder of receipts" with scenarios {
     run = run_command("seal mon tue/ --ledger L --out R")
     expect run.exit_code == 0 and run.stderr == ""
     expect sealed_lines(run) == ["mon: 3 documents, entry 1", "tue/: 1 document, entry 2"]
+    expect Ledger.open.calls.size == 1 and Ledger.append.calls.size == 2
     for name in ["mon/deed", "mon/empty", "mon/will", "tue/lease"] {
       expect read_file("R/{name}.receipt") is not none
     }
@@ -49,5 +50,82 @@ test "folders that are missing or overlap are refused before anything is anchore
     expect run_command("seal mon --ledger mon/L --out R") == failure("mon and mon/L {apart}")
     expect run_command("seal mon --ledger L --out L/R") == failure("L and L/R {apart}")
     expect Ledger.append never called
+  })
+}
+
+fn with_sealed_batches(scene: fn()) {
+  with_two_batches(() => {
+    expect run_command("seal mon tue --ledger L --out R").exit_code == 0
+    scene()
+  })
+}
+
+fn no(reason: Str) -> CommandResult { CommandResult { exit_code: 1, stdout: "no: {reason}\n" } }
+
+fn receipt_of_will() -> Text {
+  read_file("R/mon/will.receipt") else panic("it wasn't sealed")
+}
+
+fn verify_will(receipt: [u8]) -> CommandResult {
+  write_file("given", receipt)
+  run_command("verify mon/will given --against L")
+}
+
+test "each document is verified with its own receipt" with scenarios {
+  (name, place) = each(
+    ("mon/deed", "0 of 3 in entry 1"),
+    ("mon/empty", "1 of 3 in entry 1"),
+    ("mon/will", "2 of 3 in entry 1"),
+    ("tue/lease", "0 of 1 in entry 2"),
+  )
+  with_sealed_batches(() => {
+    run = run_command("verify {name} R/{name}.receipt --against L")
+    expect run.exit_code == 0 and run.stdout.starts_with("yes: position {place}, sealed at 20")
+  })
+}
+
+test "a changed document stops matching at level 0" with scenarios {
+  name = each("mon/will", "tue/lease")
+  with_sealed_batches(() => {
+    write_file(name, "changed")
+    expect run_command("verify {name} R/{name}.receipt --against L")
+      == no("the path stops matching at level 0 (the document)")
+  })
+}
+
+test "a changed receipt gets a no that says what's wrong" with scenarios {
+  // The last document's first sibling is the padding, which is all zeros.
+  (before, after, reason) = each(
+    (`["AAAAAAAA`, `["AAAAAAAB`, "the path stops matching at level 1 (an inner node)"),
+    (`"position":2`, `"position":0`, "the path stops matching at level 2 (the root)"),
+    (`"entry":1`, `"entry":2`, "the receipt is for a batch of 3, but entry 2 has 1"),
+    (`"entry":1`, `"entry":3`, "this ledger has no entry 3"),
+    (
+      `"position":2`,
+      `"position":3`,
+      `that isn't a valid receipt: breaks a rule on "batch_size" and "position"`,
+    ),
+  )
+  with_sealed_batches(() => {
+    expect verify_will(receipt_of_will().replace(before, after)) == no(reason)
+  })
+}
+
+test "a receipt that's cut short, or has one bit wrong, gets a no" (position: u8, bit: u8?)
+    with scenarios {
+  with_sealed_batches(() => {
+    var receipt = copy receipt_of_will().trim().bytes
+    at = Int(position) % receipt.size
+    if bit is some(n) { receipt[at] ^= u8(1) << (n % 8) } else { receipt.truncate(at) }
+    run = verify_will(receipt)
+    expect run.exit_code == 1 and run.stdout.starts_with("no: ")
+  })
+}
+
+test "a file that can't be read is a failure, and not a no" with scenarios {
+  with_sealed_batches(() => {
+    missing = failure(`"x": no such file or folder`)
+    expect run_command("verify x R/mon/will.receipt --against L") == missing
+    expect run_command("verify mon/will x --against L") == missing
   })
 }

@@ -29,6 +29,17 @@ expect_text out 'mon: 3 documents, entry 1, root '
 expect_text out 'tue: 1 document, entry 2, root '
 test -f receipts/mon/box/deed.receipt
 
+cp -r ledger copy
+expect_exit 0 verify mon/box/deed receipts/mon/box/deed.receipt --against copy
+expect_text out 'yes: position 0 of 3 in entry 1, sealed at '
+expect_exit 1 verify mon/empty receipts/mon/will.receipt --against copy
+expect_text out 'no: the path stops matching at level 0 (the document)'
+
+# A verifier creates nothing, even where a folder is missing.
+expect_exit 2 verify mon/will receipts/mon/will.receipt --against nowhere
+expect_text err "can't read the ledger"
+test ! -e nowhere
+
 # Reading a named pipe would hang.
 mkdir wed
 mkfifo wed/pipe
