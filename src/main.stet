@@ -5,6 +5,7 @@ import codec
 import error
 import grants
 import io
+import reopen
 import system
 import ./ledger { Session }
 import ./sealing
@@ -62,19 +63,17 @@ fn seal(batches: [cli.File], options: Seal) -> u8 {
     check_apart(batch, options.out)
   }
 
-  io.make_folders(options.ledger.path())
-  io.sync_parent(options.ledger.path())
+  ledger_folder = options.ledger.path()
+  io.make_folders(ledger_folder)
+  io.sync_parent(ledger_folder)  // The runtime may have made it already, to grant it.
   io.make_folders(options.out.path())
-  session = Session.open(grants.writable(options.ledger.path())) catch e {
+  session = reopen.after_crash(() => Session.open(grants.writable(ledger_folder))) catch e {
     return report_failure("can't open the ledger in {options.ledger}: {e.message}")
   }
 
   for batch in batches {
-    entry = sealing.seal(
-      session,
-      batch.path(),
-      "{options.out.path()}/{folder_name(batch.path())}",
-    ) catch e {
+    to: Path = "{options.out.path()}/{folder_name(batch.path())}"
+    entry = sealing.seal(session, batch.path(), to) catch e {
       return report_failure("{batch}: {e}")
     }
 

@@ -2,6 +2,7 @@
 import file_trees
 import io
 import system
+import tasks
 import ./documents
 import ./ledger { Entry, Ledger, Session }
 import ./receipts { Anchor, Batch }
@@ -11,11 +12,15 @@ const receipt_suffix = ".receipt"
 // The longest name that the usual file systems allow.
 const max_file_name_bytes = 255
 
+// How often one batch's anchor is sent to a library that keeps dying.
+const max_appends = 3
+
 pub type SealError =
   | has_receipts(folder: Text)
   | no_receipt_name(document: Text)
   | ledger_failed(message: Text)
   | unconfirmed
+  | keeps_stopping
   | wrong_confirmation
   | receipts_unsaved(entry: Int, reason: Text)
 
@@ -26,6 +31,8 @@ pub SealError is Shown {
       :no_receipt_name(document) => "rename {document}: its receipt's name is too long or is taken"
       :ledger_failed(message) => "the ledger failed: {system.unquoted_line(message)}"
       :unconfirmed => "the ledger didn't confirm the root"
+      :keeps_stopping =>
+        "the ledger library stopped {max_appends} times without confirming the root"
       :wrong_confirmation => "the ledger confirmed another batch's root"
       :receipts_unsaved(entry, reason) => "it's anchored in entry {entry}, but saving its receipts failed: {system.unquoted_line(reason)}"
     }
@@ -69,12 +76,23 @@ fn check_receipt_names(names: [Str]) {
   }
 }
 
+// If the library's process dies, the call panics, and the next one reopens the session. Asking
+// again is safe, because an anchor that reached the ledger keeps its entry. A failure that the
+// library reports isn't retried, since a second sync can succeed after the first has lost the data.
 fn confirm(session: Session, anchor: Anchor) -> Entry {
-  match session.append(anchor, Clock.now()) {
-    :ok(entry) => if entry.anchor == anchor { entry } else { fail SealError.wrong_confirmation }
-    :failed(error) => fail SealError.ledger_failed(error.message)
-    :timed_out | :canceled | :malformed => fail SealError.unconfirmed
+  for _ in 0..max_appends {
+    answer = tasks.isolated(() => session.append(anchor, Clock.now())) catch _ { continue }
+    match answer {
+      :ok(entry) => {
+        if entry.anchor != anchor { fail SealError.wrong_confirmation }
+        return entry
+      }
+      :failed(error) => fail SealError.ledger_failed(error.message)
+      :timed_out | :canceled | :malformed => fail SealError.unconfirmed
+    }
   }
+
+  fail SealError.keeps_stopping
 }
 
 // The folder appears whole or not at all. It mirrors the batch, so the limits that guard against a

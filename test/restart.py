@@ -1,0 +1,100 @@
+#!/usr/bin/env python3
+"""Kills the ledger library's process in the middle of runs of the built program, $PROGRAM."""
+import fcntl, os, signal, subprocess, sys, time
+from contextlib import contextmanager
+from pathlib import Path
+
+PROGRAM = os.environ["PROGRAM"]
+BATCHES = ["mon", "tue"]
+
+if not Path("/proc/locks").exists():
+    Path(os.environ["SKIP_FILE"]).write_text("it finds the library's process in Linux's /proc")
+    sys.exit()
+
+
+def wait_for(find):
+    deadline = time.monotonic() + 30
+    while not (found := find()):
+        assert time.monotonic() < deadline, "it didn't happen within 30 seconds"
+        time.sleep(0.01)
+    return found
+
+
+def is_below(pid, ancestor):
+    while pid not in (0, ancestor):
+        pid = int(Path(f"/proc/{pid}/stat").read_text().rpartition(")")[2].split()[1])
+    return pid == ancestor
+
+
+class Run:
+    """A seal whose first append waits, because this script holds the ledger's lock."""
+
+    def __init__(self, name):
+        self.folder, self.out, self.killed = Path(name, "ledger"), Path(name, "out"), set()
+        self.folder.mkdir(parents=True)
+        self.ledger = open(self.folder / "anchors.ledger", "x")
+        fcntl.flock(self.ledger, fcntl.LOCK_EX)
+        command = [PROGRAM, "seal", *BATCHES, "--ledger", self.folder, "--out", self.out]
+        self.process = subprocess.Popen(command, stderr=subprocess.PIPE, text=True)
+
+    def waiting_library(self):
+        inode = os.fstat(self.ledger.fileno()).st_ino
+        for fields in map(str.split, Path("/proc/locks").read_text().splitlines()):
+            if fields[1] == "->" and fields[6].endswith(f":{inode}"):
+                pid = int(fields[5])
+                if pid not in self.killed and is_below(pid, self.process.pid):
+                    return pid
+
+    def kill(self, library):
+        self.killed.add(library)
+        os.kill(library, signal.SIGKILL)
+
+    def entry_count(self):
+        return len((self.folder / "anchors.ledger").read_text().splitlines())
+
+    def expect_sealed_once(self):
+        errors = self.process.communicate(timeout=30)[1]
+        assert self.process.returncode == 0, errors
+        assert self.entry_count() == len(BATCHES)
+        for batch in BATCHES:
+            files = [f"{batch}/deed", self.out / batch / "deed.receipt"]
+            subprocess.run([PROGRAM, "verify", *files, "--against", self.folder], check=True)
+
+
+@contextmanager
+def blocked_run(name):
+    run = Run(name)
+    try:
+        yield run
+    finally:
+        run.ledger.close()
+        run.process.kill()
+
+
+for batch in BATCHES:
+    Path(batch).mkdir()
+    Path(batch, "deed").write_text(batch)
+
+with blocked_run("dies-twice-during-an-append") as run:
+    run.kill(wait_for(run.waiting_library))
+    run.kill(wait_for(run.waiting_library))
+    wait_for(run.waiting_library)
+    assert not any(run.out.iterdir()), "a receipt came before the ledger's confirmation"
+    run.ledger.close()
+    run.expect_sealed_once()
+
+with blocked_run("dies-after-writing-an-entry") as run:
+    library = wait_for(run.waiting_library)
+    run.process.send_signal(signal.SIGSTOP)
+    run.ledger.close()
+    wait_for(run.entry_count)
+    run.kill(library)
+    run.process.send_signal(signal.SIGCONT)
+    run.expect_sealed_once()
+
+with blocked_run("keeps-dying") as run:
+    for _ in range(3):
+        run.kill(wait_for(run.waiting_library))
+    errors = run.process.communicate(timeout=30)[1]
+    assert run.process.returncode == 2 and "library stopped 3 times" in errors, errors
+    assert run.entry_count() == 0 and not any(run.out.iterdir())
