@@ -7,9 +7,29 @@ import grants
 import io
 import reopen
 import system
-import ./ledger { Session }
+import ./ledger { Ledger, Session }
+import ./receipts { Batch }
 import ./sealing
 import ./verifying
+
+// No receipt is written before the ledger confirms its root's entry, and each names that entry.
+claim before sealing.save_receipts(batch, entry, _) {
+  entry.anchor == batch.anchor() and Ledger.append returned :ok(entry)
+}
+
+claim before Batch.receipt(batch, _, number) {
+  any Ledger.append returned :ok(entry) {
+    entry.anchor == batch.anchor() and entry.number == number
+  }
+}
+
+claim never uses files except [
+  files.read,
+  io.make_folders,
+  io.sync_parent,
+  Ledger,
+  sealing.save_receipts,
+]
 
 // Seals batches of documents in a ledger, and gives each document a receipt.
 type Command =
