@@ -1,5 +1,6 @@
 // These tests run the real main and the real ledger library, on a simulated machine.
-import server/scenarios { CommandResult, read_file, run_command, write_file }
+import glue
+import server/scenarios { CommandResult, read_file, run_command, start_command, write_file }
 import ./ledger { Ledger }
 
 fn with_two_batches(scene: fn()) {
@@ -127,5 +128,49 @@ test "a file that can't be read is a failure, and not a no" with scenarios {
     missing = failure(`"x": no such file or folder`)
     expect run_command("verify x R/mon/will.receipt --against L") == missing
     expect run_command("verify mon/will x --against L") == missing
+  })
+}
+
+const monday: List<Text> = ["mon/deed", "mon/empty", "mon/will"]
+
+fn receipt_count() -> Int {
+  monday.count(name => read_file("R/{name}.receipt") is not none)
+}
+
+fn all_verify() -> Bool {
+  monday.all(name => run_command("verify {name} R/{name}.receipt --against L").exit_code == 0)
+}
+
+// The faults reach the documents and receipts. The ledger's own file is in test/ledger.py.
+test "after any crash or disk fault, a batch has all of its receipts or none" with scenarios {
+  with_two_batches(() => {
+    run = simulate(() => run_command("seal mon --ledger L --out R"))
+    expect receipt_count() is 0 | 3
+
+    // A run that failed at its last sync leaves a whole folder, which a power cut may take away.
+    scenarios.power_loss()
+    if receipt_count() == 0 {
+      expect run.exit_code != 0
+      expect run_command("seal mon --ledger L --out R").exit_code == 0
+    }
+
+    expect all_verify()
+  })
+}
+
+test "of two clerks who seal one batch at once, one succeeds" with scenarios {
+  with_two_batches(() => {
+    clerks = List.filled_by(2, _ => start_command("seal mon --ledger L --out R"))
+    expect clerks.filter_map(clerk => clerk.wait_for_exit(5m)).sorted() == [0, 2]
+    expect all_verify()
+  })
+}
+
+test "a ledger that fails stops the run, with no receipts" with scenarios {
+  with_two_batches(() => {
+    Ledger.append.answer_next(:failed(glue.LibraryError { message: "the disk is full" }))
+    expect run_command("seal mon tue --ledger L --out R")
+      == failure("mon: the ledger failed: the disk is full")
+    expect receipt_count() == 0 and read_file("R/tue/lease.receipt") is none
   })
 }

@@ -1,5 +1,5 @@
 #!/usr/bin/env python3
-"""Kills the ledger library's process in the middle of runs of the built program, $PROGRAM."""
+"""Kills the ledger library, or takes its file away, during runs of the built program, $PROGRAM."""
 import fcntl, os, signal, subprocess, sys, time
 from contextlib import contextmanager
 from pathlib import Path
@@ -98,3 +98,12 @@ with blocked_run("keeps-dying") as run:
     errors = run.process.communicate(timeout=30)[1]
     assert run.process.returncode == 2 and "library stopped 3 times" in errors, errors
     assert run.entry_count() == 0 and not any(run.out.iterdir())
+
+with blocked_run("file-is-replaced") as run:
+    wait_for(run.waiting_library)
+    Path(run.ledger.name).unlink()
+    Path(run.ledger.name).touch()
+    run.ledger.close()
+    errors = run.process.communicate(timeout=30)[1]
+    assert run.process.returncode == 2 and "replaced while it was open" in errors, errors
+    assert not any(run.out.iterdir())

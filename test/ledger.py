@@ -1,0 +1,65 @@
+#!/usr/bin/env python3
+"""Damages and shares the ledger's real file, and runs the built program, $PROGRAM, on it."""
+import os, re, subprocess
+from pathlib import Path
+
+PROGRAM = os.environ["PROGRAM"]
+LEDGER = Path("ledger/anchors.ledger")
+LINE_BYTES = 137
+
+
+def start_seal(*batches):
+    for batch in batches:
+        Path(batch).mkdir()
+        Path(batch, "deed").write_text(batch)
+    command = [PROGRAM, "seal", *batches, "--ledger", "ledger", "--out", "out"]
+    return subprocess.Popen(command, stdout=subprocess.PIPE, text=True)
+
+
+def entries_of(process):
+    output = process.communicate(timeout=60)[0]
+    assert process.returncode == 0
+    return [int(number) for number in re.findall(r"entry (\d+)", output)]
+
+
+def verify(batch):
+    command = [PROGRAM, "verify", f"{batch}/deed", f"out/{batch}/deed.receipt", "--against", "ledger"]
+    return subprocess.run(command, capture_output=True, text=True)
+
+
+def expect_damaged(batch, number):
+    run = verify(batch)
+    assert run.returncode == 2 and f"entry {number} is damaged" in run.stderr, run
+
+
+assert entries_of(start_seal("first", "second")) == [1, 2]
+intact = LEDGER.read_bytes()
+assert len(intact) == 2 * LINE_BYTES
+
+# Damage to any byte of an entry is noticed, and spares the other entries.
+for at in range(LINE_BYTES):
+    LEDGER.write_bytes(intact[:at] + bytes([intact[at] ^ 1]) + intact[at + 1 :])
+    expect_damaged("first", 1)
+    assert verify("second").returncode == 0
+
+LEDGER.write_bytes(intact[LINE_BYTES:] + intact[:LINE_BYTES])
+expect_damaged("first", 1)
+
+# Whatever a crash left of entry 2 stays, and its number isn't given to another batch.
+second_line = intact[LINE_BYTES:]
+for case, tail in enumerate([second_line[:1], second_line[:70], second_line[:-2], bytes(LINE_BYTES)]):
+    before = intact[:LINE_BYTES] + tail
+    LEDGER.write_bytes(before)
+    expect_damaged("second", 2)
+    assert entries_of(start_seal(f"after-{case}")) == [3]
+    assert LEDGER.read_bytes().startswith(before)
+    assert verify("first").returncode == 0 and verify(f"after-{case}").returncode == 0
+    expect_damaged("second", 2)
+
+# Several clerks append at the same time.
+LEDGER.write_bytes(intact)
+work = [[f"clerk-{clerk}-{day}" for day in range(15)] for clerk in range(4)]
+clerks = [start_seal(*batches) for batches in work]
+assert sorted(number for clerk in clerks for number in entries_of(clerk)) == list(range(3, 63))
+assert LEDGER.read_bytes().startswith(intact)
+assert all(verify(batch).returncode == 0 for batches in work for batch in batches)
