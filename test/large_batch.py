@@ -1,0 +1,56 @@
+#!/usr/bin/env python3
+"""Seals a busy day with the built program, $PROGRAM, and replays every receipt in Python.
+
+The replay follows README.md's "Formats" and shares no code with the program.
+"""
+import json, os, subprocess, zlib
+from base64 import b64decode
+from hashlib import sha256
+from pathlib import Path
+
+PROGRAM = os.environ["PROGRAM"]
+
+odd_names = ["two\nlines", "café", os.fsdecode(b"not-utf8-\xff"), "-n", "a\\b", ".git/HEAD", "x" * 247]
+contents = {name: b"odd" for name in odd_names}
+contents["scan"] = os.urandom(1 << 20) * 64
+for n in range(10_001 - len(contents)):
+    contents[f"box-{n % 7}/{n}"] = b"page" * (n % 1000)  # Some are empty, and all are duplicates.
+
+for name, data in contents.items():
+    Path("day", name).parent.mkdir(parents=True, exist_ok=True)
+    Path("day", name).write_bytes(data)
+
+subprocess.run([PROGRAM, "seal", "day", "--ledger", "ledger", "--out", "out"], check=True)
+
+[line] = Path("ledger/anchors.ledger").read_bytes().splitlines()
+number, batch_size, _seconds, root, crc = line.split()
+assert (int(number), int(batch_size)) == (1, len(contents))
+assert int(crc, 16) == zlib.crc32(line.rpartition(b" ")[0])
+
+positions, salts = set(), set()
+for name, data in contents.items():
+    text = Path("out/day", name + ".receipt").read_bytes()
+    receipt = json.loads(text)
+    assert len(text) < 1000
+    assert (receipt["entry"], receipt["batch_size"]) == (1, len(contents))
+    assert len(receipt["siblings"]) == len(receipt["marks"]) == 14
+    positions.add(receipt["position"])
+    salts.add(receipt["salt"])
+
+    node = sha256(b"\x00" + b64decode(receipt["salt"]) + sha256(data).digest()).digest()
+    for level, sibling in enumerate(map(b64decode, receipt["siblings"])):
+        assert node[:4] == b64decode(receipt["marks"][level])
+        is_right = receipt["position"] >> level & 1
+        node = sha256(b"\x01" + (sibling + node if is_right else node + sibling)).digest()
+    assert node.hex() == root.decode(), name
+
+assert positions == set(range(len(contents))) and len(salts) == len(contents)
+
+for name in odd_names + ["scan"]:
+    files = [f"day/{name}", f"out/day/{name}.receipt"]
+    subprocess.run([PROGRAM, "verify", *files, "--against", "ledger"], check=True)
+
+# A large document that's given in place of its receipt isn't read whole.
+swapped = [PROGRAM, "verify", "out/day/scan.receipt", "day/scan", "--against", "ledger"]
+run = subprocess.run(swapped, capture_output=True, text=True)
+assert (run.returncode, run.stdout) == (1, "no: that isn't a valid receipt: it's too large\n")
