@@ -14,6 +14,7 @@ use std::collections::HashMap;
 use std::error::Error;
 use std::fs::{self, File, OpenOptions};
 use std::io::{ErrorKind, Write};
+use std::ops::RangeInclusive;
 use std::os::unix::fs::{FileExt, MetadataExt};
 use std::path::{Path, PathBuf};
 use std::sync::Mutex;
@@ -24,6 +25,10 @@ type Result<T> = std::result::Result<T, Box<dyn Error>>;
 
 const FILE_NAME: &str = "anchors.ledger";
 const LINE_BYTES: usize = 20 + 1 + 20 + 1 + 20 + 1 + 64 + 1 + 8 + 1;
+
+// Stet panics at an entry that doesn't fit its types, so a line outside these counts as damaged.
+const BATCH_SIZES: RangeInclusive<usize> = 1..=1 << 56;
+const MAX_SECONDS: u64 = 253_402_300_799; // the end of the year 9999
 
 pub struct Session {
     log: Mutex<Log>,
@@ -154,8 +159,9 @@ fn format_line(entry: &Entry) -> String {
 fn parse_line(line: &[u8]) -> Option<Entry> {
     let mut fields = str::from_utf8(line).ok()?.split(' ');
     let number = fields.next()?.parse().ok()?;
-    let batch_size = fields.next()?.parse().ok()?;
-    let sealed_at = UNIX_EPOCH.checked_add(Duration::from_secs(fields.next()?.parse().ok()?))?;
+    let batch_size = fields.next()?.parse().ok().filter(|size| BATCH_SIZES.contains(size))?;
+    let seconds = fields.next()?.parse().ok().filter(|&seconds| seconds <= MAX_SECONDS)?;
+    let sealed_at = UNIX_EPOCH + Duration::from_secs(seconds);
     let digits = fields.next()?;
     let mut root = [0; 32];
     for (index, byte) in root.iter_mut().enumerate() {

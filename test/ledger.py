@@ -1,6 +1,6 @@
 #!/usr/bin/env python3
 """Damages and shares the ledger's real file, and runs the built program, $PROGRAM, on it."""
-import os, re, subprocess
+import os, re, subprocess, zlib
 from pathlib import Path
 
 PROGRAM = os.environ["PROGRAM"]
@@ -44,6 +44,12 @@ for at in range(LINE_BYTES):
 
 LEDGER.write_bytes(intact[LINE_BYTES:] + intact[:LINE_BYTES])
 expect_damaged("first", 1)
+
+# A number that's out of range is damage too, even under a good CRC.
+for batch_size, seconds in [(0, 0), (2**56 + 1, 0), (1, 2**62), (1, 2**64 - 1)]:
+    fields = f"{1:020} {batch_size:020} {seconds:020} {'ab' * 32}"
+    LEDGER.write_text(f"{fields} {zlib.crc32(fields.encode()):08x}\n")
+    expect_damaged("first", 1)
 
 # Whatever a crash left of entry 2 stays, and its number isn't given to another batch.
 second_line = intact[LINE_BYTES:]
