@@ -12,4 +12,17 @@
 4. A leaf can never pass as an inner node.
 5. No receipt is written before the ledger confirms its root's entry.
 6. A ledger entry is never changed or removed, and its number is never given to another root.
-7. My receipt tells me nothing about the other documents, except how many there are.
+7. My receipt tells nobody anything about the other documents, except how many there are and how many come before mine.
+
+## Other rules
+- A batch is every file in and below its folder, hidden ones included, in order of name. Only contents are sealed, so a document can be renamed, and duplicates can use each other's receipts.
+- A batch is refused whole, before it's anchored, if it has no files, has a link or a special file, or has a file that can't be read or changes while it's read. So is one where adding .receipt to a name would make it longer than 255 bytes, or the name of one of the batch's folders.
+- A batch's receipts go in a new folder with the batch's name. If that exists, the batch is refused, so receipts are never replaced.
+- The ledger and output folders are created if they're missing, and a new ledger folder is private to its owner. Neither may hold or be inside the other, or a batch.
+- Batches are sealed in the order given, and the run stops at the first that fails.
+- A run that fails or is killed after anchoring may leave an entry with no receipts. That's harmless: remove the batch's receipt folder if there is one, and seal it again for a new entry. Lost receipts can't be made again, since the salts are kept nowhere else.
+- If the ledger library dies during an append, the anchor is sent again, up to three times in all, and gets one entry. A library that doesn't answer within 60 seconds fails the run.
+- A ledger line that's torn or damaged stays, and keeps its number. Verifying against it is a failure (exit code 2), and other entries still work. A ledger that ends before the receipt's entry, as an old copy may, gives a no.
+- Whole lines that someone cuts from the end of the ledger between runs aren't noticed, and their numbers would be used again. Published copies are the defense against that.
+- A receipt that's malformed gets a no, and so does one with a damaged mark, even if its siblings lead to the root.
+- An entry's time is when it was sealed, by the clerk's clock. The batch folder's name isn't in the ledger.
