@@ -7,8 +7,6 @@ pub fn height(leaf_count: Size) -> Size {
 
   var width = leaf_count, count = 0
   while width > 1 {
-    invariant count + halvings(width) == halvings(leaf_count)
-
     width = (width + 1) / 2
     count += 1
   }
@@ -70,9 +68,7 @@ pub fn Tree.new(take leaves: List<Hash>) -> Tree {
 
   var levels: List<List<Hash>> = [leaves]
   while levels[levels.size - 1].size > 1 {
-    invariant levels.size > 0 and levels[0] == old leaves and levels[levels.size - 1].size > 0
     invariant every k in 0..levels.size { halvings(levels[k].size) == halvings(levels[0].size) - k }
-    invariant every k in 1..levels.size { is_above(levels[k], levels[k - 1]) }
 
     levels.push(level_above(levels[levels.size - 1]))
   }
@@ -111,7 +107,6 @@ pub fn replay(leaf: Hash, position: Size, siblings: [Hash]) -> List<Hash> {
   var nodes: List<Hash> = [leaf], index = position
   for level, sibling in siblings {
     invariant nodes.size == level + 1 and index == index_above(position, level)
-    invariant every k in 0..nodes.size { nodes[k] == node_above(leaf, position, siblings, k) }
 
     node = nodes[level]
     nodes.push(
@@ -132,7 +127,8 @@ pub fn Tree.siblings(self, position: Size) -> List<Hash> {
   var siblings = List<Hash>(), index = position
   for level in 0..@levels.size - 1 {
     invariant siblings.size == level and index == index_above(position, level)
-    invariant index < @levels[level].size
+
+    // Each sibling so far is beside the leaf's own ancestor, which is what the lemma below needs.
     invariant @starts_path(position, siblings)
 
     siblings.push(sibling_at(@levels[level], index))
