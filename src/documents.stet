@@ -27,6 +27,9 @@ pub fn hash_file(path: Path) -> Hash {
 }
 
 fn new_salt() -> Salt {
+  // Every byte is random, since a salt that can be guessed hides nothing.
+  claim any Random.bytes(_) returned drawn { result[..] == drawn }
+
   var salt: Salt = [0; 16]
   for i, byte in Random.bytes(salt.size) { salt[i] = byte }
   salt

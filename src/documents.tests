@@ -23,6 +23,12 @@ test "no salt is used twice, in a batch or across them" {
   expect Set.of(salts).size == 6
 }
 
+test "each document's salt is one whole draw of 16 random bytes" {
+  salts = read_batch("day").map(document => copy document.salt[..])
+  expect salts.size == 3 and salts.all(salt => salt.size == 16)
+  expect Random.bytes.calls.filter_map(call => copy call.result).sorted() == salts.sorted()
+}
+
 test "a file that takes many reads is hashed whole" {
   contents = List.filled_by(3_000_001, i => u8(i % 251))
   Fs.files["scan"] = contents

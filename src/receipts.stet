@@ -114,3 +114,10 @@ pub fn Batch.receipt(self, position: Size, entry: EntryNumber) -> Receipt {
     siblings,
   }
 }
+
+// The other documents' names, hashes and salts reach a receipt only through their salted leaves.
+pub proof fn receipt_hides_others(first: Batch, second: Batch, position: Size, entry: EntryNumber) {
+  require first.tree == second.tree, position < first.documents.size
+  require first.documents[position].salt == second.documents[position].salt
+  claim first.receipt(position, entry) == second.receipt(position, entry)
+}

@@ -46,6 +46,11 @@ for name, data in contents.items():
 
 assert positions == set(range(len(contents))) and len(salts) == len(contents)
 
+# Each of a salt's 128 bits is set about half of the time. The margin is ten standard deviations.
+salt_numbers = [int.from_bytes(b64decode(salt), "big") for salt in salts]
+for bit in range(128):
+    assert 4500 < sum(salt >> bit & 1 for salt in salt_numbers) < 5500, bit
+
 for name in odd_names + ["scan"]:
     files = [f"day/{name}", f"out/day/{name}.receipt"]
     subprocess.run([PROGRAM, "verify", *files, "--against", "ledger"], check=True)
