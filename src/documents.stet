@@ -1,7 +1,8 @@
 // Reads documents from disk.
 import cores
 import io
-import sha256 { Sha256 }
+import sha256 { Sha256, sha256_of }
+import system
 import ./hashes { Hash, Salt }
 import ./receipts { Document }
 
@@ -18,12 +19,40 @@ pub BatchError is Shown {
 
 // Fails if the file changes meanwhile, since the hash might then be of no version of it.
 pub fn hash_file(path: Path) -> Hash {
+  claim never uses files except [files.read]
+  claim every contents: List<u8> {
+    if succeeds and io.holds(path.display(), contents) { result[..] == sha256_of(contents) }
+  }
+
   file = io.open(path)
-  file.fail_if_changed(() => {
-    var hash = Sha256.new()
-    file.read_with(chunk => hash.add(chunk))
-    hash.digest()
-  })
+  file.fail_if_changed(() => hash_contents(file))
+}
+
+fn hash_contents(file: io.File) -> Hash {
+  claim every contents: List<u8> {
+    if succeeds and io.holds(file.name, contents) { result[..] == sha256_of(contents) }
+  }
+
+  var input = file.reader(), hash = Sha256.new()
+  spec var hashed: [u8] = []
+  while input.fill(1) > 0 {
+    invariant input.name == file.name and input.end == system.no_limit
+    invariant hash.has_input(hashed) and hashed.size == input.position()
+    invariant every contents: List<u8> {
+      if io.holds(file.name, contents) {
+        input.position() <= contents.size and hashed == contents[..input.position()]
+      }
+    }
+
+    spec before = hash
+    hash.add(input.buffered())
+    proof hash.add_appends_input(before, hashed, input.buffered())
+    spec hashed = hashed + input.buffered()
+    input.skip(input.buffered().size)
+  }
+
+  proof hash.digest_matches_spec(hashed)
+  hash.digest()
 }
 
 fn new_salt() -> Salt {

@@ -1,6 +1,7 @@
 import file_details
 import sha256 { sha256 }
 import system { FakeDisk }
+import tasks
 
 fn disk_with_batch() -> FakeDisk {
   var disk = FakeDisk.new()
@@ -48,4 +49,32 @@ test "a link fails the batch" {
 test "a file or a folder that can't be read fails the batch" {
   Fs.denied = [each("day/will", "day/box")]
   expect read_batch("day") fails io.Error { reason: :denied, .. }
+}
+
+// Stands for another program, which saves day/will whenever a file has just been read.
+type Editor { contents: Text }
+
+Editor is Disk {
+  forward open, open_like, open_to_change, open_above, save_target, draft, draft_in_turn, draft_like
+  forward create_to_replace, publish, copy_range, read_at, write_at, sync, sync_yielding, resize
+  forward reserve, truncate_and_reopen, size, stat_file, lock, is_locked, sync_parent, unlink
+  forward keep_open, free_space, close, real_path
+
+  fn read_at_yielding(
+    self,
+    file: system.OpenFile,
+    at: Int,
+    edit into: [u8],
+  ) -> Disk.read_at_yielding {
+    answer = Disk.read_at_yielding(file, at, edit into)
+    Fs.write_file("day/will", @contents)
+    answer
+  }
+}
+
+test "a file that shrinks, is rewritten or grows while it's read gets no hash" {
+  _ = tasks.sleep(1s)  // So that the edit has a later time than the file.
+  with Disk = Editor { contents: each("", "sane", "same and more") } {
+    expect hash_file("day/will") fails io.Error { reason: :changed, .. }
+  }
 }
