@@ -64,10 +64,27 @@ fn new_salt() -> Salt {
   salt
 }
 
+spec fn are_hashes_of(documents: [Document], files: [io.WalkEntry]) -> Bool {
+  documents.size == files.size and every i, document in documents {
+    document.name == files[i].name and hash_file(files[i].path) returned document.hash
+  }
+}
+
 // Returns every file in and below the folder, sorted by name. Nothing is skipped: whatever can't be
 // sealed fails the whole batch.
 pub fn read_batch(folder: Path) -> List<Document> {
   claim if succeeds { result.size > 0 }
+  claim if succeeds {
+    every document in result { new_salt returned document.salt }
+  }
+
+  // No file is left out, and each document has its own file's name and hash.
+  claim if succeeds {
+    any io.walk(walked, _, _) returned entries {
+      walked == folder
+        and are_hashes_of(result, entries.filter(entry => entry.stat.kind != :folder))
+    }
+  }
 
   var files = io.walk(folder, enter: _ => true)
   files.retain(entry => entry.stat.kind != :folder)
@@ -76,9 +93,12 @@ pub fn read_batch(folder: Path) -> List<Document> {
     fail BatchError.not_a_file(other.name)
   }
 
-  cores.map(files, file => Document {
+  documents = cores.map(files, file => Document {
     name: file.name,
     hash: hash_file(file.path),
     salt: new_salt(),
   })
+
+  prove are_hashes_of(documents, files)
+  documents
 }

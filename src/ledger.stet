@@ -20,4 +20,5 @@ pub port Ledger {
 
   // Returns none if the ledger ends before that entry, and fails if the entry is damaged.
   find(folder: grants.Readable, number: EntryNumber) readonly -> Entry? fails glue.LibraryError
+    guarded claim if succeeds and result is some(entry) { entry.number == number }
 }

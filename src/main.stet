@@ -105,6 +105,17 @@ fn seal(batches: [cli.File], options: Seal) -> u8 {
 }
 
 fn verify(document: cli.File, receipt: cli.File, options: Verify) -> u8 {
+  claim before verifying.verify(document_path, receipt_path, _) {
+    document_path == document.path() and receipt_path == receipt.path()
+  }
+
+  claim if succeeds {
+    any verifying.verify(_, _, _) returned answer {
+      io.printed() == "{answer.line()}\n".bytes
+        and result == if answer is :checked(_, _, :yes) { 0 } else { 1 }
+    }
+  }
+
   answer =
     verifying.verify(document.path(), receipt.path(), grants.readable(options.against.path()))
   io.write_stdout("{answer.line()}\n")

@@ -51,6 +51,19 @@ pub spec fn Receipt.matches_at(self, document: Hash, root: Hash, level: Int) -> 
 
 pub type Verdict = yes | other_batch_size | mismatch(level: Size)
 
+// The one verdict that's right for this document and anchor.
+pub spec fn Receipt.deserves(self, verdict: Verdict, document: Hash, anchor: Anchor) -> Bool {
+  match verdict {
+    :other_batch_size => @batch_size != anchor.batch_size
+    :yes => @batch_size == anchor.batch_size
+      and every level in 0..=@siblings.size { @matches_at(document, anchor.root, level) }
+    :mismatch(first) => @batch_size == anchor.batch_size
+      and first <= @siblings.size
+      and not @matches_at(document, anchor.root, first)
+      and every level in 0..first { @matches_at(document, anchor.root, level) }
+  }
+}
+
 pub fn Receipt.check(self, document: Hash, anchor: Anchor) -> Verdict {
   // Nothing but the whole anchored root gets a yes, whatever the marks say.
   claim if result is :yes {

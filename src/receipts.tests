@@ -58,6 +58,20 @@ test "a receipt can't claim another batch size, even one of the same height" {
   expect receipt.check(sha256("deed"), five().anchor()) == :other_batch_size
 }
 
+test "the longest receipt fits in the 4,096 bytes that verify claims to read" {
+  receipt = Receipt {
+    entry: Int.max_value(),
+    batch_size: Size.largest(),
+    position: Size.largest() - 1,
+    salt: [255; 16],
+    siblings: List.filled(56, [255; 32]),
+    marks: List.filled(56, [255; 4]),
+  }
+
+  expect json.decode_strict<Receipt>(receipt.encode()) == receipt
+  expect "{receipt.encode()}\n".size <= 4096
+}
+
 test "a receipt whose shape is wrong can't be read" {
   (before, after) = each(
     (`"position":0`, `"position":5`),

@@ -41,7 +41,8 @@ pub SealError is Shown {
 
 // Seals the documents in `folder`. Their receipts go in the new folder `to`.
 pub fn seal(session: Session, folder: Path, to: Path) -> Entry {
-  claim if succeeds { save_receipts returned _ }
+  claim if succeeds { save_receipts(_, result, to) returned _ }
+  claim before save_receipts(batch, _, _) { documents.read_batch(folder) returned batch.documents }
 
   // An entry can't be taken back, so first look for what would stop the receipts from being saved.
   if io.stat_no_follow(to) is not none { fail SealError.has_receipts("{to}") }

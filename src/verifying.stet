@@ -22,10 +22,45 @@ pub LedgerUnreadable is Shown {
 // No receipt is near this size, and a document that's given in its place may be huge.
 const max_receipt_bytes = 1 << 20
 
+spec fn was_given(receipt: Receipt) -> Bool {
+  any io.read(_, _) returned text { json.decode_strict<Receipt>(text, _, _) returned receipt }
+}
+
 pub fn verify(document: Path, receipt_file: Path, ledger_folder: grants.Readable) -> Answer {
+  // It reads only the document, the receipt and the ledger that it was given, and each only once.
+  claim before documents.hash_file(path) { path == document and documents.hash_file never called }
+  claim before io.read(path, _) { path == receipt_file and io.read never called }
+  claim before Ledger.find(folder, _) {
+    identical(folder, ledger_folder) and Ledger.find never called
+  }
+
+  claim never uses files except [documents.hash_file, io.read, Ledger.find]
+
+  // A forger never gets a yes.
   claim if succeeds and result is :checked(receipt, entry, :yes) {
     Ledger.find(_, receipt.entry) returned some(entry)
       and any documents.hash_file(_) returned hash { receipt.replays_to(hash, entry.anchor.root) }
+  }
+
+  // A good receipt gets nothing but a yes, since every other ending needs the grounds below.
+  claim if succeeds and result is :checked(receipt, entry, verdict) {
+    was_given(receipt)
+      and Ledger.find(_, receipt.entry) returned some(entry)
+      and any documents.hash_file(_) returned hash { receipt.deserves(verdict, hash, entry.anchor) }
+  }
+
+  claim if succeeds and result is :no_such_entry(number) {
+    Ledger.find(_, number) returned none
+      and any json.decode_strict<Receipt>(_, _, _) returned receipt { receipt.entry == number }
+  }
+
+  claim before io.read(_, max_bytes) { max_bytes >= 4096 }  // The longest path's receipt fits.
+  claim if succeeds and result is :not_a_receipt(_) {
+    io.read failed io.Error { reason: :too_large, .. } or json.decode_strict<Receipt> failed _
+  }
+
+  claim if fails {
+    documents.hash_file failed _ or io.read failed _ or Ledger.find failed _
   }
 
   hash = documents.hash_file(document)
@@ -47,6 +82,9 @@ pub fn Answer.is_yes(self) -> Bool { self is :checked(_, _, :yes) }
 
 pub fn Answer.line(self) -> Text {
   claim result.starts_with("yes") == @is_yes()
+
+  // The day is what a holder has to show.
+  claim if self is :checked(_, entry, :yes) { result.ends_with(", sealed at {entry.sealed_at}") }
 
   match self {
     :checked(receipt, entry, :yes) => "yes: position {receipt.position} of {receipt.batch_size} in entry {entry.number}, sealed at {entry.sealed_at}"
