@@ -1,5 +1,6 @@
 // These tests run the real main and the real ledger library, on a simulated machine.
 import glue
+import time
 import server/scenarios { CommandResult, read_file, run_command, start_command, write_file }
 import ./ledger { Ledger }
 
@@ -82,6 +83,19 @@ test "each document is verified with its own receipt" with scenarios {
   with_sealed_batches(() => {
     run = run_command("verify {name} R/{name}.receipt --against L")
     expect run.exit_code == 0 and run.stdout.starts_with("yes: position {place}, sealed at 20")
+  })
+}
+
+test "a yes gives the second at which its batch was sealed, and not when it's verified"
+    with scenarios {
+  second = each("2027-03-02T00:00:00", "2027-12-31T23:59:59", "2028-02-29T12:34:56")
+  with_two_batches(() => {
+    moment = time.parse("{second}.600Z") else panic("it's a valid time")
+    scenarios.move_clock(moment - Clock.now())
+    expect run_command("seal mon --ledger L --out R").exit_code == 0
+    scenarios.move_clock(72h)
+    expect verify_will(receipt_of_will())
+      == CommandResult { stdout: "yes: position 2 of 3 in entry 1, sealed at {second}.000Z\n" }
   })
 }
 

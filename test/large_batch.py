@@ -3,7 +3,7 @@
 
 The replay follows README.md's "Formats" and shares no code with the program.
 """
-import json, os, subprocess, zlib
+import json, os, subprocess, time, zlib
 from base64 import b64decode
 from hashlib import sha256
 from pathlib import Path
@@ -20,11 +20,13 @@ for name, data in contents.items():
     Path("day", name).parent.mkdir(parents=True, exist_ok=True)
     Path("day", name).write_bytes(data)
 
+started = int(time.time())
 subprocess.run([PROGRAM, "seal", "day", "--ledger", "ledger", "--out", "out"], check=True)
 
 [line] = Path("ledger/anchors.ledger").read_bytes().splitlines()
-number, batch_size, _seconds, root, crc = line.split()
+number, batch_size, seconds, root, crc = line.split()
 assert (int(number), int(batch_size)) == (1, len(contents))
+assert started <= int(seconds) <= time.time()
 assert int(crc, 16) == zlib.crc32(line.rpartition(b" ")[0])
 
 positions, salts = set(), set()
@@ -51,9 +53,12 @@ salt_numbers = [int.from_bytes(b64decode(salt), "big") for salt in salts]
 for bit in range(128):
     assert 4500 < sum(salt >> bit & 1 for salt in salt_numbers) < 5500, bit
 
+sealed_at = time.strftime("%Y-%m-%dT%H:%M:%S.000Z", time.gmtime(int(seconds)))
 for name in odd_names + ["scan"]:
     files = [f"day/{name}", f"out/day/{name}.receipt"]
-    subprocess.run([PROGRAM, "verify", *files, "--against", "ledger"], check=True)
+    answer = subprocess.check_output([PROGRAM, "verify", *files, "--against", "ledger"], text=True)
+    position = json.loads(Path(files[1]).read_bytes())["position"]
+    assert answer == f"yes: position {position} of 10001 in entry 1, sealed at {sealed_at}\n"
 
 # A large document that's given in place of its receipt isn't read whole.
 swapped = [PROGRAM, "verify", "out/day/scan.receipt", "day/scan", "--against", "ledger"]
