@@ -75,50 +75,54 @@ struct Log {
 impl Log {
     /// The caller holds the file's lock.
     fn append(&mut self, anchor: &Anchor, now: SystemTime) -> Result<Entry> {
-        self.pad_torn_line()?;
         self.catch_up()?;
-        let entry = match self.by_root.get(&anchor.root) {
-            Some(entry) if entry.anchor == *anchor => entry.clone(),
-            Some(_) => return Err("that root is already anchored with another batch size".into()),
-            None => {
-                let seconds = now.duration_since(UNIX_EPOCH)?.as_secs();
-                let entry = Entry {
-                    number: number_at(self.bytes_read),
-                    anchor: anchor.clone(),
-                    sealed_at: UNIX_EPOCH + Duration::from_secs(seconds),
-                };
-                self.file.write_all(format_line(&entry).as_bytes())?;
-                entry
-            }
-        };
+        if !self.by_root.contains_key(&anchor.root) {
+            let seconds = now.duration_since(UNIX_EPOCH)?.as_secs();
+            let entry = Entry {
+                number: number_at(self.bytes_read),
+                anchor: anchor.clone(),
+                sealed_at: UNIX_EPOCH + Duration::from_secs(seconds),
+            };
+            self.file.write_all(format_line(&entry).as_bytes())?;
+
+            // Only what a verifier could read is confirmed, and losing it later will be noticed.
+            self.catch_up()?;
+        }
+
+        let entry = self.by_root.get(&anchor.root).ok_or("the new entry can't be read back")?;
+        if entry.anchor != *anchor {
+            return Err("that root is already anchored with another batch size".into());
+        }
 
         // An entry that was found needs this too, since its writer may have died before syncing.
         self.file.sync_all()?;
         self.check_still_in_place()?;
-        Ok(entry)
+        Ok(entry.clone())
     }
 
-    fn pad_torn_line(&mut self) -> Result<()> {
-        let torn_bytes = (self.file.metadata()?.len() % LINE_BYTES as u64) as usize;
-        if torn_bytes > 0 {
-            let padding = " ".repeat(LINE_BYTES - torn_bytes - 1) + "\n";
-            self.file.write_all(padding.as_bytes())?;
-        }
-        Ok(())
-    }
-
-    /// Reads the lines that have been added since the last call, by this session or another.
+    /// Reads the lines that have been added since the last call, by this session or another, and
+    /// pads the last one if it's torn.
     fn catch_up(&mut self) -> Result<()> {
         let size = self.file.metadata()?.len();
         if size < self.bytes_read {
             return Err("the ledger lost entries while it was open".into());
         }
 
+        self.pad_torn_line(size)?;
         while self.bytes_read < size {
             if let Some(entry) = read_entry(&self.file, self.bytes_read)? {
                 self.by_root.insert(entry.anchor.root, entry);
             }
             self.bytes_read += LINE_BYTES as u64;
+        }
+        Ok(())
+    }
+
+    fn pad_torn_line(&mut self, size: u64) -> Result<()> {
+        let torn_bytes = (size % LINE_BYTES as u64) as usize;
+        if torn_bytes > 0 {
+            let padding = " ".repeat(LINE_BYTES - torn_bytes - 1) + "\n";
+            self.file.write_all(padding.as_bytes())?;
         }
         Ok(())
     }

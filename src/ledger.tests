@@ -45,6 +45,14 @@ test "sessions that append at the same time get different numbers" {
   }
 }
 
+test "an entry that couldn't be read back isn't confirmed" {
+  last_second = Moment.from_seconds(253_402_300_799)  // of the year 9999
+  session = Session.open(grants.writable("ledger"))
+  entry = session.add(1, last_second)
+  expect Ledger.find(grants.readable("ledger"), 1) == entry and entry.sealed_at == last_second
+  expect session.append(anchor(2), each(last_second + 1s, Moment.epoch() - 1s)) is :failed(_)
+}
+
 test "a folder with no ledger isn't taken for an empty one" {
   expect Ledger.find(grants.readable("ledger"), 1) fails glue.LibraryError { .. }
 }

@@ -1,5 +1,5 @@
 #!/usr/bin/env python3
-"""Kills the ledger library, or takes its file away, during runs of the built program, $PROGRAM."""
+"""Kills the ledger library, or cuts or replaces its file, during runs of the built program, $PROGRAM."""
 import fcntl, os, signal, subprocess, sys, time
 from contextlib import contextmanager
 from pathlib import Path
@@ -51,6 +51,16 @@ class Run:
 
     def entry_count(self):
         return len((self.folder / "anchors.ledger").read_text().splitlines())
+
+    def pause_after_first_append(self):
+        """Stops the program, lets its library finish that append, and takes the lock back."""
+        wait_for(self.waiting_library)
+        count = self.entry_count()
+        self.process.send_signal(signal.SIGSTOP)
+        os.waitid(os.P_PID, self.process.pid, os.WSTOPPED)
+        fcntl.flock(self.ledger, fcntl.LOCK_UN)
+        wait_for(lambda: self.entry_count() > count)
+        fcntl.flock(self.ledger, fcntl.LOCK_EX)
 
     def expect_sealed_once(self):
         errors = self.process.communicate(timeout=30)[1]
@@ -107,3 +117,18 @@ with blocked_run("file-is-replaced") as run:
     errors = run.process.communicate(timeout=30)[1]
     assert run.process.returncode == 2 and "replaced while it was open" in errors, errors
     assert not any(run.out.iterdir())
+
+# Entry 1 is an earlier run's, and entry 2 is the one that this run has just had confirmed.
+earlier_line = Path("dies-after-writing-an-entry/ledger/anchors.ledger").read_text().splitlines(True)[0]
+for bytes_cut in [1, len(earlier_line), 2 * len(earlier_line)]:
+    with blocked_run(f"loses-{bytes_cut}-bytes-between-batches") as run:
+        path = Path(run.ledger.name)
+        path.write_text(earlier_line)
+        run.pause_after_first_append()
+        kept = path.read_bytes()[:-bytes_cut]
+        path.write_bytes(kept)
+        run.ledger.close()
+        run.process.send_signal(signal.SIGCONT)
+        errors = run.process.communicate(timeout=30)[1]
+        assert run.process.returncode == 2 and "lost entries while it was open" in errors, errors
+        assert path.read_bytes() == kept and os.listdir(run.out) == ["mon"]
