@@ -23,6 +23,8 @@
 - A run that fails or is killed after anchoring may leave an entry with no receipts. That's harmless: remove the batch's receipt folder if there is one, and seal it again for a new entry. Lost receipts can't be made again, since the salts are kept nowhere else.
 - If the ledger library dies during an append, the anchor is sent again, up to three times in all, and gets one entry. A library that doesn't answer within 60 seconds fails the run.
 - A ledger line that's torn or damaged stays, and keeps its number. Verifying against it is a failure (exit code 2), and other entries still work. A ledger that ends before the receipt's entry, as an old copy may, gives a no.
-- Whole lines that someone cuts from the end of the ledger between runs aren't noticed, and their numbers would be used again. Published copies are the defense against that.
+- If an intact entry isn't on its own line, as when earlier lines or bytes have been deleted or added, nothing is sealed until the file is restored. Verifying an entry that has moved is a failure, and not a no.
+- A run fails if its ledger gets shorter or is replaced while it's open.
+- Lines that someone cuts from the ledger between runs, or while the library restarts, aren't noticed if no intact entry follows them. Their numbers would be used again, and published copies are the defense against that.
 - A receipt that's malformed gets a no, and so does one with a damaged mark, even if its siblings lead to the root.
-- An entry's time is when it was sealed, by the clerk's clock. The batch folder's name isn't in the ledger.
+- An entry's time is when it was sealed, by the clerk's clock, in UTC and whole seconds. A clock that's before 1970 or after 9999 fails the run. The batch folder's name isn't in the ledger.

@@ -5,7 +5,9 @@
 //!     NUMBER BATCH_SIZE UNIX_SECONDS ROOT CRC32
 //!
 //! Bytes are only ever added. A line that a crash cut short can't be told from a confirmed one that
-//! was damaged later, so it's padded and left in place, and its number isn't used again.
+//! was damaged later, so it's padded and left in place, and its number isn't used again. An
+//! intact entry on the wrong line means that someone has edited the file. The next line's number
+//! may then be taken already, so nothing more is appended.
 
 // stet writes this module, which has the types of ledger.stet.
 mod stet;
@@ -57,7 +59,9 @@ impl Session {
 pub fn find(folder: &str, number: i64) -> Result<Option<Entry>> {
     let file = File::open(Path::new(folder).join(FILE_NAME))?;
     let start = (u128::try_from(number)? - 1) * LINE_BYTES as u128;
-    if start >= file.metadata()?.len().into() {
+    let size = file.metadata()?.len();
+    if start >= size.into() {
+        check_last_entry_is_in_place(&file, size)?;
         return Ok(None);
     }
 
@@ -108,20 +112,21 @@ impl Log {
             return Err("the ledger lost entries while it was open".into());
         }
 
-        self.pad_torn_line(size)?;
         while self.bytes_read < size {
+            self.pad_if_torn(size - self.bytes_read)?;
             if let Some(entry) = read_entry(&self.file, self.bytes_read)? {
                 self.by_root.insert(entry.anchor.root, entry);
+            } else {
+                check_no_moved_entry(&self.file, self.bytes_read, size)?;
             }
             self.bytes_read += LINE_BYTES as u64;
         }
         Ok(())
     }
 
-    fn pad_torn_line(&mut self, size: u64) -> Result<()> {
-        let torn_bytes = (size % LINE_BYTES as u64) as usize;
-        if torn_bytes > 0 {
-            let padding = " ".repeat(LINE_BYTES - torn_bytes - 1) + "\n";
+    fn pad_if_torn(&mut self, bytes_left: u64) -> Result<()> {
+        if bytes_left < LINE_BYTES as u64 {
+            let padding = " ".repeat(LINE_BYTES - bytes_left as usize - 1) + "\n";
             self.file.write_all(padding.as_bytes())?;
         }
         Ok(())
@@ -150,6 +155,33 @@ fn read_entry(file: &File, start: u64) -> Result<Option<Entry>> {
         Err(error) if error.kind() == ErrorKind::UnexpectedEof => Ok(None),
         Err(error) => Err(error.into()),
     }
+}
+
+/// Fails if an entry that belongs elsewhere begins in the line at this offset. It may begin at any
+/// byte, since an edit needn't add or remove whole lines, and its line ending may have been changed.
+fn check_no_moved_entry(file: &File, start: u64, size: u64) -> Result<()> {
+    let mut bytes = vec![0; (size - start).min(2 * (LINE_BYTES as u64 - 1)) as usize];
+    file.read_exact_at(&mut bytes, start)?;
+    for (shift, text) in bytes.windows(LINE_BYTES - 1).enumerate() {
+        if let Some(Entry { number, .. }) = parse_line(&[text, b"\n"].concat())
+            && (shift > 0 || number != number_at(start))
+        {
+            return Err(format!("entry {number} is out of place: the file has been edited").into());
+        }
+    }
+    Ok(())
+}
+
+/// A ledger that has lost earlier lines is too short for entries that it still has.
+fn check_last_entry_is_in_place(file: &File, size: u64) -> Result<()> {
+    for index in (0..size.div_ceil(LINE_BYTES as u64)).rev() {
+        let start = index * LINE_BYTES as u64;
+        if read_entry(file, start)?.is_some() {
+            break;
+        }
+        check_no_moved_entry(file, start, size)?;
+    }
+    Ok(())
 }
 
 fn format_line(entry: &Entry) -> String {

@@ -13,12 +13,12 @@ def start_seal(*batches):
         Path(batch).mkdir()
         Path(batch, "deed").write_text(batch)
     command = [PROGRAM, "seal", *batches, "--ledger", "ledger", "--out", "out"]
-    return subprocess.Popen(command, stdout=subprocess.PIPE, text=True)
+    return subprocess.Popen(command, stdout=subprocess.PIPE, stderr=subprocess.PIPE, text=True)
 
 
 def entries_of(process):
-    output = process.communicate(timeout=60)[0]
-    assert process.returncode == 0
+    output, errors = process.communicate(timeout=60)
+    assert process.returncode == 0, errors
     return [int(number) for number in re.findall(r"entry (\d+)", output)]
 
 
@@ -61,6 +61,44 @@ for case, tail in enumerate([second_line[:1], second_line[:70], second_line[:-2]
     assert LEDGER.read_bytes().startswith(before)
     assert verify("first").returncode == 0 and verify(f"after-{case}").returncode == 0
     expect_damaged("second", 2)
+
+# Nothing is appended once an entry has moved, since the next line's number may be taken already.
+LEDGER.write_bytes(intact)
+assert entries_of(start_seal("third", "fourth", "fifth", "sixth")) == [3, 4, 5, 6]
+six = LEDGER.read_bytes()
+lines = six.splitlines(keepends=True)
+edits = [
+    *(b"".join(lines[:gone] + lines[gone + 1 :]) for gone in range(5)),
+    *(six[cut:] for cut in [1, LINE_BYTES - 1, LINE_BYTES + 1, 5 * LINE_BYTES - 1, 5 * LINE_BYTES]),
+    six[: 4 * LINE_BYTES - 1] + lines[5],  # Entry 6 begins in the last byte of a line.
+    six[LINE_BYTES:] + lines[0][:70],  # A torn line hides that the ledger is shorter.
+    six[2 * LINE_BYTES :].replace(b"\n", b"\r\n"),
+    six[LINE_BYTES:] + lines[5],
+    lines[1] + lines[0] + six[2 * LINE_BYTES :],
+    b"\n" + six,
+]
+for case, edited in enumerate(edits):
+    LEDGER.write_bytes(edited)
+    clerk = start_seal(f"edited-{case}")
+    errors = clerk.communicate(timeout=60)[1]
+    assert clerk.returncode == 2 and "is out of place" in errors, (case, errors)
+    assert LEDGER.read_bytes() == edited and not Path(f"out/edited-{case}").exists(), case
+
+# A copy that has lost its first line still has entry 6, unlike one that's only old.
+for tail in [b"", lines[0][:70]]:
+    LEDGER.write_bytes(six[2 * LINE_BYTES :] + tail)
+    run = verify("sixth")
+    assert run.returncode == 2 and "entry 6 is out of place" in run.stderr, run
+
+    LEDGER.write_bytes(six[: 4 * LINE_BYTES] + tail)
+    run = verify("sixth")
+    assert (run.returncode, run.stdout) == (1, "no: this ledger has no entry 6\n"), run
+
+# Damage that moves nothing doesn't stop the sealing, and nor does a line that only lacks its end.
+for case, before in enumerate([six.replace(b"\n", b" "), bytes(len(six)), six[:-1]]):
+    LEDGER.write_bytes(before)
+    assert entries_of(start_seal(f"unmoved-{case}")) == [7]
+    assert LEDGER.read_bytes().startswith(before) and verify(f"unmoved-{case}").returncode == 0
 
 # Several clerks append at the same time.
 LEDGER.write_bytes(intact)
