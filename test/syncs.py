@@ -1,0 +1,68 @@
+#!/usr/bin/env python3
+"""Watches and breaks the ledger's syncs, by running the built program, $PROGRAM, under strace."""
+import os, re, shutil, subprocess, sys
+from pathlib import Path
+
+PROGRAM = os.environ["PROGRAM"]
+BATCHES = ["mon", "tue"]
+
+# The sync is swapped for a harmless call, since the library's sandbox allows no unknown ones.
+FAIL = "error=EIO:syscall=getpid"
+KILL = "signal=KILL"
+
+if not shutil.which("strace") or subprocess.run(["strace", "-o", os.devnull, "true"]).returncode:
+    Path(os.environ["SKIP_FILE"]).write_text("it needs strace, and the right to use it")
+    sys.exit()
+
+
+class Run:
+    """A whole seal. If there's a fault, it strikes every sync of the path `at`."""
+
+    def __init__(self, name, fault=None, at="ledger/anchors.ledger"):
+        self.top = Path(name).resolve()
+        self.top.mkdir()
+        command = ["strace", "-f", "-y", "-o", self.top / "trace"]
+        command += ["-e", "trace=write,fsync,fdatasync,mkdirat"]
+        if fault:
+            command += ["-P", self.top / at, "-e", f"inject=fsync,fdatasync:{fault}"]
+        command += [PROGRAM, "seal", *BATCHES, "--ledger", self.top / "ledger", "--out", self.top / "out"]
+        self.process = subprocess.run(command, capture_output=True, text=True, timeout=50)
+
+    def steps(self):
+        """What was done to the ledger, and when each folder of receipts was begun, in order."""
+        patterns = {
+            "sync folder": r"sync\(\d+<.*/ledger>",
+            "write entry": r"write\(\d+<.*/anchors\.ledger>",
+            "sync entry": r"sync\(\d+<.*/anchors\.ledger>",
+            "begin receipts": r"mkdirat\(\d+<.*/out>",
+        }
+        lines = (self.top / "trace").read_text().splitlines()
+        return [step for line in lines for step, pattern in patterns.items() if re.search(pattern, line)]
+
+    def expect_failure(self, message):
+        assert self.process.returncode == 2 and message in self.process.stderr, self.process
+        assert self.process.stdout == "" and os.listdir(self.top / "out") == []
+
+
+for batch in BATCHES:
+    Path(batch).mkdir()
+    Path(batch, "deed").write_text(batch)
+
+# The ledger's name and each entry are on disk before that entry's receipts are begun.
+run = Run("healthy")
+assert run.process.returncode == 0, run.process
+assert run.steps() == ["sync folder"] + ["write entry", "sync entry", "begin receipts"] * 2, run.steps()
+
+# A failed sync isn't tried again, since a second one can succeed after the data has been lost.
+run = Run("entry-sync-fails", FAIL)
+run.expect_failure("mon: the ledger failed: Input/output error")
+assert run.steps() == ["write entry", "sync entry"], run.steps()
+
+run = Run("folder-sync-fails", FAIL, at="ledger")
+run.expect_failure("can't open the ledger")
+assert run.steps() == ["sync folder"], run.steps()
+
+# A restarted library finds the entry that was never synced, and has to sync it before confirming.
+run = Run("dies-before-each-sync", KILL)
+run.expect_failure("library stopped 3 times")
+assert run.steps() == ["write entry"] + ["sync entry"] * 3, run.steps()
