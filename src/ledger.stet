@@ -11,7 +11,7 @@ pub foreign type Session
 
 pub port Ledger {
   // Creates the ledger if the folder has none.
-  Session.open(folder: grants.Writable) -> Session fails glue.LibraryError
+  Session.open(folder: grants.Writable) within 60s -> ok(Session) | failed(glue.LibraryError)
 
   // Returns the anchor's entry once that's safely on disk. An anchor that's there already keeps the
   // entry that it has, so a call whose answer was lost can be made again.

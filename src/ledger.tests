@@ -5,13 +5,18 @@ const noon = Moment.from_seconds(1_799_323_200)
 
 fn anchor(n: u8) -> Anchor { Anchor { root: [n; 32], batch_size: Int(n) + 1 } }
 
+fn new_session() -> Session {
+  :ok(session) = Session.open(grants.writable("ledger")) else panic("it didn't open")
+  session
+}
+
 fn Session.add(self, n: u8, now: Moment = noon) -> Entry {
   :ok(entry) = @append(anchor(n), now) else panic("the append failed")
   entry
 }
 
 test "one session numbers its entries in order, and they can be found" {
-  session = Session.open(grants.writable("ledger"))
+  session = new_session()
   for n in 1..=20 { expect session.add(u8(n)).number == n }
   for n in 1..=20 {
     expect Ledger.find(grants.readable("ledger"), n)
@@ -23,20 +28,20 @@ test "one session numbers its entries in order, and they can be found" {
 }
 
 test "a reopened session goes on, and an anchor that's sent again keeps its entry" {
-  first = Session.open(grants.writable("ledger")).add(1)
-  reopened = Session.open(grants.writable("ledger"))
+  first = new_session().add(1)
+  reopened = new_session()
   expect reopened.add(1, noon + 1h) == first
   expect reopened.add(2).number == 2
 }
 
 test "a root can't be anchored with two batch sizes" {
-  session = Session.open(grants.writable("ledger"))
+  session = new_session()
   _ = session.add(1)
   expect session.append(Anchor { ..anchor(1), batch_size: 9 }, noon) is :failed(_)
 }
 
 test "sessions that append at the same time get different numbers" {
-  sessions = [Session.open(grants.writable("ledger")), Session.open(grants.writable("ledger"))]
+  sessions = [new_session(), new_session()]
   numbers = List.filled_by(20, i => i + 1)
   entries = tasks.map(numbers, n => sessions[n % 2].add(u8(n)))
   expect entries.map(entry => entry.number).sorted() == numbers
@@ -47,7 +52,7 @@ test "sessions that append at the same time get different numbers" {
 
 test "an entry that couldn't be read back isn't confirmed" {
   last_second = Moment.from_seconds(253_402_300_799)  // of the year 9999
-  session = Session.open(grants.writable("ledger"))
+  session = new_session()
   entry = session.add(1, last_second)
   expect Ledger.find(grants.readable("ledger"), 1) == entry and entry.sealed_at == last_second
   expect session.append(anchor(2), each(last_second + 1s, Moment.epoch() - 1s)) is :failed(_)

@@ -5,9 +5,8 @@ import codec
 import error
 import grants
 import io
-import reopen
 import system
-import ./ledger { Ledger, Session }
+import ./ledger { Ledger }
 import ./receipts { Batch }
 import ./sealing
 import ./verifying
@@ -87,13 +86,14 @@ fn seal(batches: [cli.File], options: Seal) -> u8 {
   io.make_folders(ledger_folder)
   io.sync_parent(ledger_folder)  // The runtime may have made it already, to grant it.
   io.make_folders(options.out.path())
-  session = reopen.after_crash(() => Session.open(grants.writable(ledger_folder))) catch e {
-    return report_failure("can't open the ledger in {options.ledger}: {e.message}")
+  writable_ledger = grants.writable(ledger_folder)
+  var session = sealing.open_session(writable_ledger) catch e {
+    return report_failure("{options.ledger}: {e}")
   }
 
   for batch in batches {
     to: Path = "{options.out.path()}/{folder_name(batch.path())}"
-    entry = sealing.seal(session, batch.path(), to) catch e {
+    entry = sealing.seal(edit session, writable_ledger, batch.path(), to) catch e {
       return report_failure("{batch}: {e}")
     }
 

@@ -1,8 +1,10 @@
 // These tests run the real main and the real ledger library, on a simulated machine.
 import glue
+import tasks
 import time
 import server/scenarios { CommandResult, read_file, run_command, start_command, write_file }
-import ./ledger { Ledger }
+import ./ledger { Ledger, Session }
+import ./receipts { Anchor }
 
 fn with_two_batches(scene: fn()) {
   scenarios.run(
@@ -187,4 +189,51 @@ test "a ledger that fails stops the run, with no receipts" with scenarios {
       == failure("mon: the ledger failed: the disk is full")
     expect receipt_count() == 0 and read_file("R/tue/lease.receipt") is none
   })
+}
+
+test "a ledger that can't be opened stops the run" with scenarios {
+  with_two_batches(() => {
+    Ledger.open.answer_next(:failed(glue.LibraryError { message: "permission denied" }))
+    expect run_command("seal mon --ledger L --out R")
+      == failure("L: can't open the ledger: permission denied")
+    expect Ledger.append never called
+  })
+}
+
+// Stands for a library that takes this long over each answer.
+type SlowLedger { opening: Duration = 0s, appending: Duration = 0s }
+
+SlowLedger is Ledger {
+  forward find
+
+  fn open(self, folder: grants.Writable) -> Ledger.open {
+    if tasks.sleep(@opening) is :woke { Ledger.open(folder) } else { :timed_out }
+  }
+
+  fn append(self, session: Session, anchor: Anchor, now: Moment) -> Ledger.append {
+    if tasks.sleep(@appending) is :woke { Ledger.append(session, anchor, now) } else { :timed_out }
+  }
+}
+
+test "a library that answers within 60 seconds is waited for" with scenarios {
+  with Ledger = SlowLedger { opening: 59s, appending: 59s } {
+    with_two_batches(() => {
+      expect start_command("seal mon --ledger L --out R").wait_for_exit(5m) == 0
+      expect all_verify()
+    })
+  }
+}
+
+test "a library that's silent for longer fails the run, with no receipts" with scenarios {
+  (slow, message) = each(
+    (SlowLedger { opening: 61s }, "L: can't open the ledger: the library didn't answer"),
+    (SlowLedger { appending: 61s }, "mon: the ledger didn't confirm the root"),
+  )
+  with Ledger = slow {
+    with_two_batches(() => {
+      clerk = start_command("seal mon tue --ledger L --out R")
+      expect clerk.wait_for_exit(61s) == 2 and clerk.stderr() == failure(message).stderr
+      expect receipt_count() == 0 and read_file("R/tue/lease.receipt") is none
+    })
+  }
 }

@@ -1,5 +1,6 @@
 // Anchors a batch in the ledger, and then saves its receipts.
 import file_trees
+import grants
 import io
 import system
 import tasks
@@ -12,12 +13,13 @@ const receipt_suffix = ".receipt"
 // The longest name that the usual file systems allow.
 const max_file_name_bytes = 255
 
-// How often one batch's anchor is sent to a library that keeps dying.
-const max_appends = 3
+// How often a library that keeps dying is asked to open the ledger, or is sent one batch's anchor.
+const max_tries = 3
 
 pub type SealError =
   | has_receipts(folder: Text)
   | no_receipt_name(document: Text)
+  | cant_open_ledger(reason: Text)
   | ledger_failed(message: Text)
   | unconfirmed
   | keeps_stopping
@@ -29,18 +31,55 @@ pub SealError is Shown {
     match self {
       :has_receipts(folder) => "{folder} already exists, and receipts are never replaced"
       :no_receipt_name(document) => "rename {document}: its receipt's name is too long or is taken"
+      :cant_open_ledger(reason) => "can't open the ledger: {system.unquoted_line(reason)}"
       :ledger_failed(message) => "the ledger failed: {system.unquoted_line(message)}"
       :unconfirmed => "the ledger didn't confirm the root"
-      :keeps_stopping =>
-        "the ledger library stopped {max_appends} times without confirming the root"
+      :keeps_stopping => "the ledger library stopped {max_tries} times without confirming the root"
       :wrong_confirmation => "the ledger confirmed another batch's root"
       :receipts_unsaved(entry, reason) => "it's anchored in entry {entry}, but saving its receipts failed: {system.unquoted_line(reason)}"
     }
   }
 }
 
+// Carries a session out of the isolated task that opened it, whose result has to be copyable.
+shared type Slot { session: Session? = none }
+shared port Handover = Slot { put, remove }
+
+fn Slot.put(edit self, take session: Session) { @session = session }
+fn Slot.remove(edit self) -> Session? { @session.take() }
+
+// If the library's process dies, the call panics, and the next one starts a new process. This
+// doesn't use `reopen.after_crash`, under which a death during the first call ends the program.
+pub fn open_session(ledger_folder: grants.Writable) -> Session {
+  with Handover = Slot {} {
+    for _ in 0..max_tries {
+      tasks.isolated(() => Handover.put(open_once(ledger_folder))) catch tasks.StopReport(_) {
+        continue
+      }
+
+      return Handover.remove() else panic("the task put it there")
+    }
+  }
+
+  fail SealError.cant_open_ledger("the library stopped {max_tries} times")
+}
+
+fn open_once(ledger_folder: grants.Writable) -> Session {
+  match take Session.open(ledger_folder) {
+    :ok(session) => session
+    :failed(error) => fail SealError.cant_open_ledger(error.message)
+    :timed_out | :canceled | :malformed =>
+      fail SealError.cant_open_ledger("the library didn't answer")
+  }
+}
+
 // Seals the documents in `folder`. Their receipts go in the new folder `to`.
-pub fn seal(session: Session, folder: Path, to: Path) -> Entry {
+pub fn seal(
+  edit session: Session,
+  ledger_folder: grants.Writable,
+  folder: Path,
+  to: Path,
+) -> Entry {
   claim if succeeds { save_receipts(_, result, to) returned _ }
   claim before save_receipts(batch, _, _) { documents.read_batch(folder) returned batch.documents }
 
@@ -49,7 +88,7 @@ pub fn seal(session: Session, folder: Path, to: Path) -> Entry {
   batch = Batch(documents.read_batch(folder))
   check_receipt_names(batch.documents.map(document => document.name[..]))
 
-  entry = confirm(session, batch.anchor())
+  entry = confirm(edit session, ledger_folder, batch.anchor())
   save_receipts(batch, entry, to) catch e {
     fail SealError.receipts_unsaved(entry.number, e.operator_message())
   }
@@ -77,11 +116,12 @@ fn check_receipt_names(names: [Str]) {
   }
 }
 
-// If the library's process dies, the call panics, and the next one reopens the session. Asking
+// If the library's process dies, the call panics and the session is lost, so it's reopened. Asking
 // again is safe, because an anchor that reached the ledger keeps its entry. A failure that the
 // library reports isn't retried, since a second sync can succeed after the first has lost the data.
-fn confirm(session: Session, anchor: Anchor) -> Entry {
-  for _ in 0..max_appends {
+fn confirm(edit session: Session, ledger_folder: grants.Writable, anchor: Anchor) -> Entry {
+  for attempt in 0..max_tries {
+    if attempt > 0 { session = open_session(ledger_folder) }
     answer = tasks.isolated(() => session.append(anchor, Clock.now())) catch _ { continue }
     match answer {
       :ok(entry) => {

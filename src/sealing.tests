@@ -17,7 +17,11 @@ fn disk_with_batch() -> FakeDisk {
 
 with Fs, Disk, FileInfo, FileControl = disk_with_batch(), Process = unix.FakeProcess.new()
 
-fn open_session() -> Session { Session.open(grants.writable("ledger")) }
+fn seal_day() -> Entry {
+  ledger_folder = grants.writable("ledger")
+  var session = open_session(ledger_folder)
+  seal(edit session, ledger_folder, "day", "out")
+}
 
 fn expect_good_receipts(entry_number: Int) {
   entry = Ledger.find(grants.readable("ledger"), entry_number) else panic("there's no such entry")
@@ -28,12 +32,12 @@ fn expect_good_receipts(entry_number: Int) {
 }
 
 test "every document gets a receipt for the root that the ledger holds" {
-  expect seal(open_session(), "day", "out").number == 1
+  expect seal_day().number == 1
   expect_good_receipts(1)
 }
 
 test "the ledger confirms the root before any receipt file appears" {
-  _ = seal(open_session(), "day", "out")
+  _ = seal_day()
   expect Fs.mkdir called and Disk.write_at called
   expect before Fs.mkdir(_, _) { Ledger.append returned :ok(_) }
   expect before Disk.write_at(_, _, _) { Ledger.append returned :ok(_) }
@@ -49,13 +53,13 @@ test "without a confirmation, nothing is written" {
   Ledger.append.answer_next(
     each(:failed(glue.LibraryError { message: "full" }), :timed_out, :canceled, :ok(stranger))
   )
-  expect seal(open_session(), "day", "out") fails SealError
+  expect seal_day() fails SealError
   expect io.list_names(".") == ["day"]
 }
 
 test "old receipts are left alone, and nothing is anchored" {
   Fs.files["out/will.receipt"] = copy "old".bytes
-  expect seal(open_session(), "day", "out") fails SealError.has_receipts("out")
+  expect seal_day() fails SealError.has_receipts("out")
   expect Ledger.append never called
 }
 
@@ -63,17 +67,18 @@ test "a name that no receipt can have is refused before anything is anchored" {
   long = "box/" + "x".repeat(248)
   (added, refused) = each((copy long, copy long), ("will.receipt/a/b", "will"))
   Fs.files["day/{added}"] = []
-  expect seal(open_session(), "day", "out") fails SealError.no_receipt_name(refused)
+  expect seal_day() fails SealError.no_receipt_name(refused)
   expect Ledger.append never called
 }
 
 test "a full disk leaves no receipts, and the batch can be sealed again" {
-  session = open_session()
+  ledger_folder = grants.writable("ledger")
+  var session = open_session(ledger_folder)
   Fs.free_bytes = 300
-  expect seal(session, "day", "out") fails SealError.receipts_unsaved(1, _)
+  expect seal(edit session, ledger_folder, "day", "out") fails SealError.receipts_unsaved(1, _)
   expect not io.exists("out")
 
   Fs.free_bytes = 1_000_000
-  _ = seal(session, "day", "out")
+  _ = seal(edit session, ledger_folder, "day", "out")
   expect_good_receipts(2)
 }

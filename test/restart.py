@@ -26,24 +26,43 @@ def is_below(pid, ancestor):
     return pid == ancestor
 
 
-class Run:
-    """A seal whose first append waits, because this script holds the ledger's lock."""
+def take_lease(file):
+    """Makes whoever else opens the file wait until it's closed."""
+    signal.signal(signal.SIGIO, signal.SIG_IGN)  # The system would ask for the lease back.
+    fcntl.fcntl(file, fcntl.F_SETLEASE, fcntl.F_WRLCK)
 
-    def __init__(self, name):
+
+def waiters(file):
+    """The processes that are waiting for a lock or a lease on the file."""
+    inode, is_on_file = os.fstat(file.fileno()).st_ino, False
+    for fields in map(str.split, Path("/proc/locks").read_text().splitlines()):
+        if fields[1] != "->":
+            is_on_file = fields[5].endswith(f":{inode}")
+        elif is_on_file:
+            yield int(fields[5])
+
+
+class Run:
+    """A seal whose first append waits, because this script holds the ledger's lock.
+
+    With `lease`, it waits to open the ledger instead, until this script closes that.
+    """
+
+    def __init__(self, name, lease=False, stdout=None):
         self.folder, self.out, self.killed = Path(name, "ledger"), Path(name, "out"), set()
         self.folder.mkdir(parents=True)
         self.ledger = open(self.folder / "anchors.ledger", "x")
-        fcntl.flock(self.ledger, fcntl.LOCK_EX)
+        if lease:
+            take_lease(self.ledger)
+        else:
+            fcntl.flock(self.ledger, fcntl.LOCK_EX)
         command = [PROGRAM, "seal", *BATCHES, "--ledger", self.folder, "--out", self.out]
-        self.process = subprocess.Popen(command, stderr=subprocess.PIPE, text=True)
+        self.process = subprocess.Popen(command, stdout=stdout, stderr=subprocess.PIPE, text=True)
 
     def waiting_library(self):
-        inode = os.fstat(self.ledger.fileno()).st_ino
-        for fields in map(str.split, Path("/proc/locks").read_text().splitlines()):
-            if fields[1] == "->" and fields[6].endswith(f":{inode}"):
-                pid = int(fields[5])
-                if pid not in self.killed and is_below(pid, self.process.pid):
-                    return pid
+        for pid in waiters(self.ledger):
+            if pid not in self.killed and is_below(pid, self.process.pid):
+                return pid
 
     def kill(self, library):
         self.killed.add(library)
@@ -72,8 +91,8 @@ class Run:
 
 
 @contextmanager
-def blocked_run(name):
-    run = Run(name)
+def blocked_run(name, **options):
+    run = Run(name, **options)
     try:
         yield run
     finally:
@@ -108,6 +127,35 @@ with blocked_run("keeps-dying") as run:
     errors = run.process.communicate(timeout=30)[1]
     assert run.process.returncode == 2 and "library stopped 3 times" in errors, errors
     assert run.entry_count() == 0 and not any(run.out.iterdir())
+
+with blocked_run("dies-twice-while-first-opening", lease=True) as run:
+    run.kill(wait_for(run.waiting_library))
+    run.kill(wait_for(run.waiting_library))
+    wait_for(run.waiting_library)
+    run.ledger.close()
+    run.expect_sealed_once()
+
+with blocked_run("keeps-dying-while-first-opening", lease=True) as run:
+    for _ in range(3):
+        run.kill(wait_for(run.waiting_library))
+    errors = run.process.communicate(timeout=30)[1]
+    assert run.process.returncode == 2, errors
+    assert "can't open the ledger: the library stopped 3 times" in errors, errors
+    run.ledger.close()
+    assert run.entry_count() == 0 and not any(run.out.iterdir())
+
+# The program waits between its batches, because it reports the first to a pipe that's full.
+reading, writing = os.pipe()
+filled = os.write(writing, bytes(fcntl.fcntl(writing, fcntl.F_GETPIPE_SZ)))
+with blocked_run("dies-between-batches", stdout=writing) as run:
+    library = wait_for(run.waiting_library)
+    run.ledger.close()
+    wait_for((run.out / "mon").exists)
+    run.kill(library)
+    wait_for(lambda: not Path(f"/proc/{library}").exists())
+    assert run.entry_count() == 1
+    os.read(reading, filled)
+    run.expect_sealed_once()
 
 with blocked_run("file-is-replaced") as run:
     wait_for(run.waiting_library)
