@@ -19,6 +19,7 @@ pub port Ledger {
     -> ok(Entry) | failed(glue.LibraryError)
 
   // Returns none if the ledger ends before that entry, and fails if the entry is damaged or moved.
-  find(folder: grants.Readable, number: EntryNumber) readonly -> Entry? fails glue.LibraryError
-    guarded claim if succeeds and result is some(entry) { entry.number == number }
+  find(folder: grants.Readable, number: EntryNumber) readonly within 60s
+    -> ok(Entry?) | failed(glue.LibraryError)
+    guarded claim if result is :ok(some(entry)) { entry.number == number }
 }

@@ -10,6 +10,11 @@ fn new_session() -> Session {
   session
 }
 
+fn look_up(number: EntryNumber) -> Entry? {
+  :ok(found) = Ledger.find(grants.readable("ledger"), number) else panic("the lookup failed")
+  found
+}
+
 fn Session.add(self, n: u8, now: Moment = noon) -> Entry {
   :ok(entry) = @append(anchor(n), now) else panic("the append failed")
   entry
@@ -19,12 +24,11 @@ test "one session numbers its entries in order, and they can be found" {
   session = new_session()
   for n in 1..=20 { expect session.add(u8(n)).number == n }
   for n in 1..=20 {
-    expect Ledger.find(grants.readable("ledger"), n)
-      == Entry { number: n, anchor: anchor(u8(n)), sealed_at: noon }
+    expect look_up(n) == Entry { number: n, anchor: anchor(u8(n)), sealed_at: noon }
   }
 
-  expect Ledger.find(grants.readable("ledger"), 21) is none
-  expect Ledger.find(grants.readable("ledger"), Int.max_value()) is none
+  expect look_up(21) is none
+  expect look_up(Int.max_value()) is none
 }
 
 test "a reopened session goes on, and an anchor that's sent again keeps its entry" {
@@ -45,19 +49,17 @@ test "sessions that append at the same time get different numbers" {
   numbers = List.filled_by(20, i => i + 1)
   entries = tasks.map(numbers, n => sessions[n % 2].add(u8(n)))
   expect entries.map(entry => entry.number).sorted() == numbers
-  for entry in entries {
-    expect Ledger.find(grants.readable("ledger"), entry.number) == entry
-  }
+  for entry in entries { expect look_up(entry.number) == entry }
 }
 
 test "an entry that couldn't be read back isn't confirmed" {
   last_second = Moment.from_seconds(253_402_300_799)  // of the year 9999
   session = new_session()
   entry = session.add(1, last_second)
-  expect Ledger.find(grants.readable("ledger"), 1) == entry and entry.sealed_at == last_second
+  expect look_up(1) == entry and entry.sealed_at == last_second
   expect session.append(anchor(2), each(last_second + 1s, Moment.epoch() - 1s)) is :failed(_)
 }
 
 test "a folder with no ledger isn't taken for an empty one" {
-  expect Ledger.find(grants.readable("ledger"), 1) fails glue.LibraryError { .. }
+  expect Ledger.find(grants.readable("ledger"), 1) is :failed(_)
 }

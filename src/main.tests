@@ -4,7 +4,7 @@ import tasks
 import time
 import server/scenarios { CommandResult, read_file, run_command, start_command, write_file }
 import ./ledger { Ledger, Session }
-import ./receipts { Anchor }
+import ./receipts { Anchor, EntryNumber }
 
 fn with_two_batches(scene: fn()) {
   scenarios.run(
@@ -201,11 +201,9 @@ test "a ledger that can't be opened stops the run" with scenarios {
 }
 
 // Stands for a library that takes this long over each answer.
-type SlowLedger { opening: Duration = 0s, appending: Duration = 0s }
+type SlowLedger { opening: Duration = 0s, appending: Duration = 0s, finding: Duration = 0s }
 
 SlowLedger is Ledger {
-  forward find
-
   fn open(self, folder: grants.Writable) -> Ledger.open {
     if tasks.sleep(@opening) is :woke { Ledger.open(folder) } else { :timed_out }
   }
@@ -213,10 +211,14 @@ SlowLedger is Ledger {
   fn append(self, session: Session, anchor: Anchor, now: Moment) -> Ledger.append {
     if tasks.sleep(@appending) is :woke { Ledger.append(session, anchor, now) } else { :timed_out }
   }
+
+  fn find(self, folder: grants.Readable, number: EntryNumber) -> Ledger.find {
+    if tasks.sleep(@finding) is :woke { Ledger.find(folder, number) } else { :timed_out }
+  }
 }
 
 test "a library that answers within 60 seconds is waited for" with scenarios {
-  with Ledger = SlowLedger { opening: 59s, appending: 59s } {
+  with Ledger = SlowLedger { opening: 59s, appending: 59s, finding: 59s } {
     with_two_batches(() => {
       expect start_command("seal mon --ledger L --out R").wait_for_exit(5m) == 0
       expect all_verify()
@@ -234,6 +236,16 @@ test "a library that's silent for longer fails the run, with no receipts" with s
       clerk = start_command("seal mon tue --ledger L --out R")
       expect clerk.wait_for_exit(61s) == 2 and clerk.stderr() == failure(message).stderr
       expect receipt_count() == 0 and read_file("R/tue/lease.receipt") is none
+    })
+  }
+}
+
+test "a silent library is a failure for a verifier too, and not a no" with scenarios {
+  with Ledger = SlowLedger { finding: 61s } {
+    with_sealed_batches(() => {
+      verifier = start_command("verify mon/will R/mon/will.receipt --against L")
+      expect verifier.wait_for_exit(61s) == 2 and verifier.stdout() == ""
+      expect verifier.stderr() == "receipts: can't read the ledger: the library didn't answer\n"
     })
   }
 }

@@ -24,7 +24,8 @@ fn seal_day() -> Entry {
 }
 
 fn expect_good_receipts(entry_number: Int) {
-  entry = Ledger.find(grants.readable("ledger"), entry_number) else panic("there's no such entry")
+  :ok(some(entry)) =
+    Ledger.find(grants.readable("ledger"), entry_number) else panic("there's no such entry")
   for (name, text) in contents {
     receipt = json.decode_strict<Receipt>(Fs.files["out/{name}.receipt"])
     expect receipt.entry == entry_number and receipt.check(sha256(text), entry.anchor) == :yes

@@ -3,9 +3,10 @@ import grants
 import io
 import json
 import system
+import tasks
 import ./documents
 import ./ledger { Entry, Ledger }
-import ./receipts { Receipt, Verdict }
+import ./receipts { EntryNumber, Receipt, Verdict }
 import ./tree
 
 pub type Answer =
@@ -38,19 +39,19 @@ pub fn verify(document: Path, receipt_file: Path, ledger_folder: grants.Readable
 
   // A forger never gets a yes.
   claim if succeeds and result is :checked(receipt, entry, :yes) {
-    Ledger.find(_, receipt.entry) returned some(entry)
+    Ledger.find(_, receipt.entry) returned :ok(some(entry))
       and any documents.hash_file(_) returned hash { receipt.replays_to(hash, entry.anchor.root) }
   }
 
   // A good receipt gets nothing but a yes, since every other ending needs the grounds below.
   claim if succeeds and result is :checked(receipt, entry, verdict) {
     was_given(receipt)
-      and Ledger.find(_, receipt.entry) returned some(entry)
+      and Ledger.find(_, receipt.entry) returned :ok(some(entry))
       and any documents.hash_file(_) returned hash { receipt.deserves(verdict, hash, entry.anchor) }
   }
 
   claim if succeeds and result is :no_such_entry(number) {
-    Ledger.find(_, number) returned none
+    Ledger.find(_, number) returned :ok(none)
       and any json.decode_strict<Receipt>(_, _, _) returned receipt { receipt.entry == number }
   }
 
@@ -60,7 +61,7 @@ pub fn verify(document: Path, receipt_file: Path, ledger_folder: grants.Readable
   }
 
   claim if fails {
-    documents.hash_file failed _ or io.read failed _ or Ledger.find failed _
+    documents.hash_file failed _ or io.read failed _ or find_entry failed _
   }
 
   hash = documents.hash_file(document)
@@ -69,13 +70,24 @@ pub fn verify(document: Path, receipt_file: Path, ledger_folder: grants.Readable
   }
 
   receipt = json.decode_strict<Receipt>(text) catch e { return :not_a_receipt("{e}") }
-  found = Ledger.find(ledger_folder, receipt.entry) catch e {
-    fail LedgerUnreadable { message: e.message }
-  }
-
-  entry = found else return :no_such_entry(receipt.entry)
+  entry = find_entry(ledger_folder, receipt.entry) else return :no_such_entry(receipt.entry)
   verdict = receipt.check(hash, entry.anchor)
   :checked(receipt, entry, verdict)
+}
+
+// The task is isolated because the call panics if the library's process dies.
+fn find_entry(ledger_folder: grants.Readable, number: EntryNumber) -> Entry? {
+  answer = tasks.isolated(() => Ledger.find(ledger_folder, number)) catch _ {
+    fail LedgerUnreadable { message: "the library stopped" }
+  }
+
+  match answer {
+    :ok(found) => found
+    :failed(error) => fail LedgerUnreadable { message: error.message }
+    :timed_out | :canceled | :malformed => fail LedgerUnreadable {
+      message: "the library didn't answer",
+    }
+  }
 }
 
 pub fn Answer.is_yes(self) -> Bool { self is :checked(_, _, :yes) }

@@ -157,6 +157,17 @@ with blocked_run("dies-between-batches", stdout=writing) as run:
     os.read(reading, filled)
     run.expect_sealed_once()
 
+with open("dies-between-batches/ledger/anchors.ledger") as ledger:
+    take_lease(ledger)
+    files = ["mon/deed", "dies-between-batches/out/mon/deed.receipt"]
+    command = [PROGRAM, "verify", *files, "--against", "dies-between-batches/ledger"]
+    verifier = subprocess.Popen(command, stdout=subprocess.PIPE, stderr=subprocess.PIPE, text=True)
+    library = wait_for(lambda: next((pid for pid in waiters(ledger) if is_below(pid, verifier.pid)), None))
+    os.kill(library, signal.SIGKILL)
+    answer, errors = verifier.communicate(timeout=30)
+    assert (verifier.returncode, answer) == (2, ""), errors
+    assert errors.endswith("receipts: can't read the ledger: the library stopped\n"), errors
+
 with blocked_run("file-is-replaced") as run:
     wait_for(run.waiting_library)
     Path(run.ledger.name).unlink()
