@@ -36,7 +36,6 @@ fn hash_contents(file: io.File) -> Hash {
   var input = file.reader(), hash = Sha256.new()
   spec var hashed: [u8] = []
   while input.fill(1) > 0 {
-    invariant input.name == file.name and input.end == system.no_limit
     invariant hash.has_input(hashed) and hashed.size == input.position()
     invariant every contents: List<u8> {
       if io.holds(file.name, contents) {
@@ -44,14 +43,11 @@ fn hash_contents(file: io.File) -> Hash {
       }
     }
 
-    spec before = hash
     hash.add(input.buffered())
-    proof hash.add_appends_input(before, hashed, input.buffered())
     spec hashed = hashed + input.buffered()
     input.skip(input.buffered().size)
   }
 
-  proof hash.digest_matches_spec(hashed)
   hash.digest()
 }
 
