@@ -148,10 +148,25 @@ fn save_receipts(batch: Batch, entry: Entry, to: Path) {
     mode: 0o666,
   }
 
-  file_trees.save_tree_with(to, options, (edit folder) => {
-    for position, document in batch.documents {
-      text = batch.receipt(position, entry.number).encode()
-      folder.add_file(document.name + receipt_suffix, fill: add => add("{text}\n"))
+  file_trees.save_tree_with(to, options, (edit folder) => add_receipts(edit folder, batch, entry))
+}
+
+fn add_receipts(edit folder: file_trees.TreeWriter, batch: Batch, entry: Entry) {
+  // Each file is named for the document whose receipt has just been made, and none is left out.
+  claim before file_trees.TreeWriter.add_file(_, name, _, _) {
+    last Batch.receipt returned receipt
+      and receipt.position < batch.documents.size
+      and name == batch.documents[receipt.position].name + ".receipt"
+  }
+
+  claim if succeeds {
+    every document in batch.documents {
+      file_trees.TreeWriter.add_file(_, document.name + ".receipt", _, _) returned _
     }
-  })
+  }
+
+  for position, document in batch.documents {
+    text = batch.receipt(position, entry.number).encode()
+    folder.add_file(document.name + receipt_suffix, fill: add => add("{text}\n"))
+  }
 }
