@@ -78,3 +78,85 @@ test "a file that shrinks, is rewritten or grows while it's read gets no hash" {
     expect hash_file("day/will") fails io.Error { reason: :changed, .. }
   }
 }
+
+type Change = replaced | rewritten_with_old_time | moved_up
+
+fn Change.make(self) {
+  match self {
+    :replaced => io.save("day/will", "sane")
+    :rewritten_with_old_time => {
+      before = io.stat("day/will") else panic("it's in the batch")
+      io.open_to_write("day/will").write_at(0, "sane")
+      file_details.set_times("day/will", before.modified, before.modified)
+    }
+    :moved_up => io.rename("day/box/deed", "day/deed")
+  }
+}
+
+shared type TurnCount { taken: Int = 0 }
+shared port Turns = TurnCount { next }
+
+fn TurnCount.next(edit self) -> Int {
+  @taken += 1
+  @taken
+}
+
+with Turns = TurnCount {}
+
+port OtherProgram {
+  take_turn() within forever -> done
+}
+
+// Makes its change on its nth turn.
+type Meddler { change: Change, turn: Int }
+
+Meddler is OtherProgram {
+  fn take_turn(self) -> OtherProgram.take_turn {
+    if Turns.next() == @turn {
+      @change.make() catch e { panic("the change failed: {e}") }
+    }
+
+    :done
+  }
+}
+
+// Gives the other program a turn after each listing and each read.
+type SharedDisk {}
+
+SharedDisk is Fs {
+  forward begin, read, write, list, stat_path, prefetch, mkdir, mkdir_above, rename, remove
+
+  fn list_with_stat(self, at: system.At) -> Fs.list_with_stat {
+    answer = Fs.list_with_stat(at)
+    _ = OtherProgram.take_turn()
+    answer
+  }
+}
+
+SharedDisk is Disk {
+  forward open, open_like, open_to_change, open_above, save_target, draft, draft_in_turn, draft_like
+  forward create_to_replace, publish, copy_range, read_at, write_at, sync, sync_yielding, resize
+  forward reserve, truncate_and_reopen, size, stat_file, lock, is_locked, sync_parent, unlink
+  forward keep_open, free_space, close, real_path
+
+  fn read_at_yielding(
+    self,
+    file: system.OpenFile,
+    at: Int,
+    edit into: [u8],
+  ) -> Disk.read_at_yielding {
+    answer = Disk.read_at_yielding(file, at, edit into)
+    _ = OtherProgram.take_turn()
+    answer
+  }
+}
+
+test "a batch is refused if a file is moved while it's listed, or swapped while it's read" {
+  _ = tasks.sleep(1s)
+
+  // Turn 1 lists the top folder, and turn 7 is the last read of a document.
+  (change, turn) = each((Change.moved_up, 1), (:replaced, 7), (:rewritten_with_old_time, 7))
+  with OtherProgram = Meddler { change, turn }, Fs, Disk = SharedDisk {} {
+    expect read_batch("day") fails io.Error { reason: :changed, .. }
+  }
+}
