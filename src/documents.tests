@@ -79,17 +79,32 @@ test "a file that shrinks, is rewritten or grows while it's read gets no hash" {
   }
 }
 
-type Change = replaced | rewritten_with_old_time | moved_up
+type Change =
+  | replaced
+  | rewritten
+  | rewritten_with_old_time
+  | grown
+  | added
+  | removed
+  | moved_up
+  | moved_down
+  | folder_renamed
 
 fn Change.make(self) {
   match self {
     :replaced => io.save("day/will", "sane")
+    :rewritten => io.open_to_write("day/box/deed").write_at(0, "sane")
     :rewritten_with_old_time => {
       before = io.stat("day/will") else panic("it's in the batch")
       io.open_to_write("day/will").write_at(0, "sane")
       file_details.set_times("day/will", before.modified, before.modified)
     }
+    :grown => io.append_lines("day/.blank", "more\n")
+    :added => io.save("day/zoning", "late")
+    :removed => io.remove("day/will")
     :moved_up => io.rename("day/box/deed", "day/deed")
+    :moved_down => io.rename("day/will", "day/box/will")
+    :folder_renamed => io.rename("day/box", "day/crate")
   }
 }
 
@@ -151,12 +166,34 @@ SharedDisk is Disk {
   }
 }
 
-test "a batch is refused if a file is moved while it's listed, or swapped while it's read" {
-  _ = tasks.sleep(1s)
+// The turn of the last read of a document. The first two turns list day and day/box.
+const last_read = 7
 
-  // Turn 1 lists the top folder, and turn 7 is the last read of a document.
-  (change, turn) = each((Change.moved_up, 1), (:replaced, 7), (:rewritten_with_old_time, 7))
-  with OtherProgram = Meddler { change, turn }, Fs, Disk = SharedDisk {} {
-    expect read_batch("day") fails io.Error { reason: :changed, .. }
+// What read_batch makes of the folder while the other program meddles.
+fn read_beside(meddler: Meddler) -> List<(Text, Hash)> {
+  _ = tasks.sleep(1s)  // So that a change has a later time than the files.
+  with OtherProgram = meddler, Fs, Disk = SharedDisk {} {
+    read_batch("day").map(document => (copy document.name, document.hash))
   }
+}
+
+test "a batch is refused if a file is moved while it's listed, or swapped while it's read" {
+  (change, turn) =
+    each((Change.moved_up, 1), (:replaced, last_read), (:rewritten_with_old_time, last_read))
+  expect read_beside(Meddler { change, turn }) fails io.Error { reason: :changed, .. }
+}
+
+fn files_now() -> List<(Text, Hash)> {
+  Fs.files.keys().sorted().map(path => (copy path.trim_prefix("day/"), sha256(Fs.files[path])))
+}
+
+test "whatever changes while the documents are read, a batch is the folder as it then stands" {
+  meddler = Meddler { change: each(Change.all), turn: each(1..=last_read) }
+  documents = read_beside(meddler) catch io.Error { reason: :changed | :missing, .. } { return }
+  expect documents == files_now()
+}
+
+test "a folder that nobody changes is read, and the turns above reach its last read" {
+  expect read_beside(Meddler { change: :removed, turn: 0 }) == files_now()
+  expect 2 + Disk.read_at_yielding.calls.size == last_read
 }
