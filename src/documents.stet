@@ -1,5 +1,6 @@
 // Reads documents from disk.
 import cores
+import file_details
 import io
 import sha256 { Sha256, sha256_of }
 import system
@@ -66,8 +67,26 @@ spec fn are_hashes_of(documents: [Document], files: [io.WalkEntry]) -> Bool {
   }
 }
 
+fn list_files(folder: Path) -> List<io.WalkEntry> {
+  var files = io.walk(folder, enter: _ => true)
+  files.retain(entry => entry.stat.kind != :folder)
+  files
+}
+
+// Tells one version of a file from another. A program can put back the time in `stat`, but not
+// `changed`, which is none if the file has gone.
+type Version { name: Text, stat: io.Stat, changed: system.FileTime? }
+
+fn versions_of(files: [io.WalkEntry]) -> List<Version> {
+  files.map(file => Version {
+    name: file.name,
+    stat: file.stat,
+    changed: file_details.metadata(file.path, follow: false)?.changed,
+  })
+}
+
 // Returns every file in and below the folder, sorted by name. Nothing is skipped: whatever can't be
-// sealed fails the whole batch.
+// sealed fails the whole batch, and so does a change to its files while they're read.
 pub fn read_batch(folder: Path) -> List<Document> {
   claim if succeeds { result.size > 0 }
   claim if succeeds {
@@ -82,18 +101,21 @@ pub fn read_batch(folder: Path) -> List<Document> {
     }
   }
 
-  var files = io.walk(folder, enter: _ => true)
-  files.retain(entry => entry.stat.kind != :folder)
+  files = list_files(folder)
   if files.is_empty() { fail BatchError.empty }
   if files.first_where(entry => entry.stat.kind != :file) is some(other) {
     fail BatchError.not_a_file(other.name)
   }
 
+  versions = versions_of(files)
   documents = cores.map(files, file => Document {
     name: file.name,
     hash: hash_file(file.path),
     salt: new_salt(),
   })
+
+  // A listing can miss a file that's being moved, and an open file doesn't show that it's replaced.
+  if versions_of(list_files(folder)) != versions { fail io.error(folder, :changed) }
 
   prove are_hashes_of(documents, files)
   documents
