@@ -68,6 +68,10 @@ class Run:
         self.killed.add(library)
         os.kill(library, signal.SIGKILL)
 
+    def kill_idle_library(self):
+        self.kill(self.library)
+        wait_for(lambda: not Path(f"/proc/{self.library}").exists())
+
     def entry_count(self):
         return len((self.folder / "anchors.ledger").read_text().splitlines())
 
@@ -98,6 +102,20 @@ def blocked_run(name, **options):
     finally:
         run.ledger.close()
         run.process.kill()
+
+
+@contextmanager
+def run_between_batches(name, earlier_lines=""):
+    """A seal that waits until `resume`, because it reports its first batch to a pipe that's full."""
+    reading, writing = os.pipe()
+    filled = os.write(writing, bytes(fcntl.fcntl(writing, fcntl.F_GETPIPE_SZ)))
+    with blocked_run(name, stdout=writing) as run:
+        run.library = wait_for(run.waiting_library)
+        run.resume = lambda: os.read(reading, filled)
+        run.ledger.write(earlier_lines)
+        run.ledger.close()
+        wait_for((run.out / "mon").exists)
+        yield run
 
 
 for batch in BATCHES:
@@ -144,17 +162,10 @@ with blocked_run("keeps-dying-while-first-opening", lease=True) as run:
     run.ledger.close()
     assert run.entry_count() == 0 and not any(run.out.iterdir())
 
-# The program waits between its batches, because it reports the first to a pipe that's full.
-reading, writing = os.pipe()
-filled = os.write(writing, bytes(fcntl.fcntl(writing, fcntl.F_GETPIPE_SZ)))
-with blocked_run("dies-between-batches", stdout=writing) as run:
-    library = wait_for(run.waiting_library)
-    run.ledger.close()
-    wait_for((run.out / "mon").exists)
-    run.kill(library)
-    wait_for(lambda: not Path(f"/proc/{library}").exists())
+with run_between_batches("dies-between-batches") as run:
+    run.kill_idle_library()
     assert run.entry_count() == 1
-    os.read(reading, filled)
+    run.resume()
     run.expect_sealed_once()
 
 with open("dies-between-batches/ledger/anchors.ledger") as ledger:
@@ -191,3 +202,12 @@ for bytes_cut in [1, len(earlier_line), 2 * len(earlier_line)]:
         errors = run.process.communicate(timeout=30)[1]
         assert run.process.returncode == 2 and "lost entries while it was open" in errors, errors
         assert path.read_bytes() == kept and os.listdir(run.out) == ["mon"]
+
+with run_between_batches("loses-its-entry-during-a-restart", earlier_line) as run:
+    run.kill_idle_library()
+    Path(run.ledger.name).write_text(earlier_line)
+    run.resume()
+    errors = run.process.communicate(timeout=30)[1]
+    assert run.entry_count() == 1, "entry 2 was given to a second root"
+    assert run.process.returncode == 2 and "lost entries while it was open" in errors, errors
+    assert os.listdir(run.out) == ["mon"]
