@@ -85,10 +85,10 @@ class Run:
         wait_for(lambda: self.entry_count() > count)
         fcntl.flock(self.ledger, fcntl.LOCK_EX)
 
-    def expect_sealed_once(self):
+    def expect_sealed_once(self, other_entries=0):
         errors = self.process.communicate(timeout=30)[1]
         assert self.process.returncode == 0, errors
-        assert self.entry_count() == len(BATCHES)
+        assert self.entry_count() == len(BATCHES) + other_entries
         for batch in BATCHES:
             files = [f"{batch}/deed", self.out / batch / "deed.receipt"]
             subprocess.run([PROGRAM, "verify", *files, "--against", self.folder], check=True)
@@ -211,3 +211,54 @@ with run_between_batches("loses-its-entry-during-a-restart", earlier_line) as ru
     assert run.entry_count() == 1, "entry 2 was given to a second root"
     assert run.process.returncode == 2 and "lost entries while it was open" in errors, errors
     assert os.listdir(run.out) == ["mon"]
+
+
+def replace(path, text):
+    path.with_suffix(".new").write_text(text)
+    path.with_suffix(".new").rename(path)
+
+
+def seal_as_another_clerk(path, count):
+    for n in range(count):
+        out = path.parent.parent / f"other-{n}"
+        subprocess.run([PROGRAM, "seal", "mon", "--ledger", path.parent, "--out", out], check=True)
+
+
+def refill(path, count):
+    path.write_text(earlier_line)
+    seal_as_another_clerk(path, count)
+
+
+# However the ledger loses this run's entry, and whether or not the library restarts, the run fails
+# and adds nothing.
+losses = {
+    "torn": lambda path: path.write_text(path.read_text()[:-1]),
+    "cut": lambda path: path.write_text(earlier_line),
+    "emptied": lambda path: path.write_text(""),
+    "zeroed": lambda path: path.write_text(earlier_line + "\0" * len(earlier_line)),
+    "removed": lambda path: path.unlink(),
+    "restored": lambda path: replace(path, earlier_line),
+    "refilled": lambda path: refill(path, 1),
+    "overtaken": lambda path: refill(path, 2),
+}
+for restarts in [False, True]:
+    for name, lose in losses.items():
+        with run_between_batches(f"{name}-{restarts}", earlier_line) as run:
+            if restarts:
+                run.kill_idle_library()
+            path = Path(run.ledger.name)
+            lose(path)
+            kept = path.read_text() if path.exists() else ""
+            run.resume()
+            errors = run.process.communicate(timeout=30)[1]
+            assert run.process.returncode == 2, f"{name}, {restarts=}: the run went on"
+            assert "tue: the ledger failed: " in errors and os.listdir(run.out) == ["mon"], errors
+            assert (path.read_text() if path.exists() else "") == kept, (name, restarts)
+
+    # Another clerk's entry is no loss.
+    with run_between_batches(f"shared-{restarts}", earlier_line) as run:
+        if restarts:
+            run.kill_idle_library()
+        seal_as_another_clerk(Path(run.ledger.name), 1)
+        run.resume()
+        run.expect_sealed_once(other_entries=2)
