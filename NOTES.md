@@ -25,7 +25,7 @@
 - If the ledger library dies while the ledger is being opened, that's tried again, up to three times in all. If it dies later, the session is reopened and the anchor is sent again, also up to three times in all, and gets one entry. A library that doesn't answer a call within 60 seconds fails the run, and so does one that dies during a verify.
 - A ledger line that's torn or damaged stays, and keeps its number. Verifying against it is a failure (exit code 2), and other entries still work. A ledger that ends before the receipt's entry, as an old copy may, gives a no.
 - If an intact entry isn't on its own line, as when earlier lines or bytes have been deleted or added, nothing is sealed until the file is restored. Verifying an entry that has moved is a failure, and not a no.
-- An append fails if the ledger has been replaced since it was opened, or is shorter than it was after the run's last append.
-- Otherwise, lines that someone cuts from the ledger aren't noticed if no intact entry follows them, as after a cut from the end between runs or while the library restarts. Their numbers would be used again, and published copies are the defense against that.
+- An append fails if the ledger no longer has the entry of the run's previous batch, even if the library has restarted since. It also fails if the file has been replaced or has shrunk since the library opened it. Restore the file before sealing again.
+- Otherwise, lines that someone cuts from the ledger aren't noticed if no intact entry follows them, as after a cut from the end between runs. Their numbers would be used again, and published copies are the defense against that.
 - A receipt that's malformed gets a no, and so does one with a damaged mark, even if its siblings lead to the root.
 - An entry's time is when it was sealed, by the clerk's clock, in UTC and whole seconds. A clock that's before 1970 or after 9999 fails the run. The batch folder's name isn't in the ledger.

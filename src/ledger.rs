@@ -27,6 +27,7 @@ type Result<T> = std::result::Result<T, Box<dyn Error>>;
 
 const FILE_NAME: &str = "anchors.ledger";
 const LINE_BYTES: usize = 20 + 1 + 20 + 1 + 20 + 1 + 64 + 1 + 8 + 1;
+const LOST_ENTRIES: &str = "the ledger lost entries while it was open";
 
 // Stet panics at an entry that doesn't fit its types, so a line outside these counts as damaged.
 const BATCH_SIZES: RangeInclusive<usize> = 1..=1 << 56;
@@ -45,12 +46,12 @@ impl Session {
         Ok(Session { log: Mutex::new(log) })
     }
 
-    pub fn append(&self, anchor: &Anchor, now: SystemTime) -> Result<Entry> {
+    pub fn append(&self, anchor: &Anchor, now: SystemTime, previous: Option<&Entry>) -> Result<Entry> {
         let mut log = self.log.lock().expect("an earlier append panicked");
 
         // Other sessions wait here. The system releases the lock if this process dies.
         log.file.lock()?;
-        let entry = log.append(anchor, now);
+        let entry = log.append(anchor, now, previous);
         log.file.unlock()?;
         entry
     }
@@ -58,7 +59,7 @@ impl Session {
 
 pub fn find(folder: &str, number: i64) -> Result<Option<Entry>> {
     let file = File::open(Path::new(folder).join(FILE_NAME))?;
-    let start = (u128::try_from(number)? - 1) * LINE_BYTES as u128;
+    let start = start_of(number)?;
     let size = file.metadata()?.len();
     if start >= size.into() {
         check_last_entry_is_in_place(&file, size)?;
@@ -78,7 +79,11 @@ struct Log {
 
 impl Log {
     /// The caller holds the file's lock.
-    fn append(&mut self, anchor: &Anchor, now: SystemTime) -> Result<Entry> {
+    fn append(&mut self, anchor: &Anchor, now: SystemTime, previous: Option<&Entry>) -> Result<Entry> {
+        if let Some(entry) = previous {
+            self.check_still_has(entry)?;
+        }
+
         self.catch_up()?;
         if !self.by_root.contains_key(&anchor.root) {
             let seconds = now.duration_since(UNIX_EPOCH)?.as_secs();
@@ -104,12 +109,21 @@ impl Log {
         Ok(entry.clone())
     }
 
+    /// If the entry has gone, its receipts are void, and the next append might take its number.
+    fn check_still_has(&self, entry: &Entry) -> Result<()> {
+        let number = entry.number;
+        if read_entry(&self.file, start_of(number)?.try_into()?)?.as_ref() != Some(entry) {
+            return Err(format!("{LOST_ENTRIES}: entry {number} is missing or changed").into());
+        }
+        Ok(())
+    }
+
     /// Reads the lines that have been added since the last call, by this session or another, and
     /// pads the last one if it's torn.
     fn catch_up(&mut self) -> Result<()> {
         let size = self.file.metadata()?.len();
         if size < self.bytes_read {
-            return Err("the ledger lost entries while it was open".into());
+            return Err(LOST_ENTRIES.into());
         }
 
         while self.bytes_read < size {
@@ -140,6 +154,11 @@ impl Log {
         }
         Ok(())
     }
+}
+
+/// The offset of an entry's line. For a huge number, that's beyond any file.
+fn start_of(number: i64) -> Result<u128> {
+    Ok((u128::try_from(number)? - 1) * LINE_BYTES as u128)
 }
 
 /// The number of the entry whose line begins at this offset.

@@ -6,7 +6,7 @@ import error
 import grants
 import io
 import system
-import ./ledger { Ledger }
+import ./ledger { Entry, Ledger }
 import ./receipts { Batch }
 import ./sealing
 import ./verifying
@@ -75,6 +75,11 @@ fn folder_name(folder: Path) -> Text {
 
 // Stops at the first batch that fails, so that the ledger has them in the order given.
 fn seal(batches: [cli.File], options: Seal) -> u8 {
+  // A restart of the library can't make the run forget its last entry.
+  claim before sealing.seal(_, _, _, _, sent) {
+    if sent is some(entry) { last sealing.seal returned entry } else { sealing.seal never called }
+  }
+
   check_apart(options.ledger, options.out)
   for batch in batches {
     _ = io.Folder.open_to_read(batch.path())  // A mistyped name fails before anything is anchored.
@@ -91,12 +96,14 @@ fn seal(batches: [cli.File], options: Seal) -> u8 {
     return report_failure("{options.ledger}: {e}")
   }
 
+  var previous: Entry? = none
   for batch in batches {
     to: Path = "{options.out.path()}/{folder_name(batch.path())}"
-    entry = sealing.seal(edit session, writable_ledger, batch.path(), to) catch e {
+    entry = sealing.seal(edit session, writable_ledger, batch.path(), to, previous) catch e {
       return report_failure("{batch}: {e}")
     }
 
+    previous = entry
     count = entry.anchor.batch_size.with_noun("document", "documents")
     io.write_stdout("{batch}: {count}, entry {entry.number}, root {codec.hex(entry.anchor.root)}\n")
   }

@@ -208,8 +208,18 @@ SlowLedger is Ledger {
     if tasks.sleep(@opening) is :woke { Ledger.open(folder) } else { :timed_out }
   }
 
-  fn append(self, session: Session, anchor: Anchor, now: Moment) -> Ledger.append {
-    if tasks.sleep(@appending) is :woke { Ledger.append(session, anchor, now) } else { :timed_out }
+  fn append(
+    self,
+    session: Session,
+    anchor: Anchor,
+    now: Moment,
+    previous: Entry?,
+  ) -> Ledger.append {
+    if tasks.sleep(@appending) is :woke {
+      Ledger.append(session, anchor, now, previous)
+    } else {
+      :timed_out
+    }
   }
 
   fn find(self, folder: grants.Readable, number: EntryNumber) -> Ledger.find {

@@ -73,13 +73,16 @@ fn open_once(ledger_folder: grants.Writable) -> Session {
   }
 }
 
-// Seals the documents in `folder`. Their receipts go in the new folder `to`.
+// Seals the documents in `folder`. Their receipts go in the new folder `to`. `previous` is the
+// entry of the run's last batch, which the ledger still has to have.
 pub fn seal(
   edit session: Session,
   ledger_folder: grants.Writable,
   folder: Path,
   to: Path,
+  previous: Entry?,
 ) -> Entry {
+  claim before Ledger.append(_, _, _, sent) { sent == previous }
   claim if succeeds { save_receipts(_, result, to) returned _ }
   claim before save_receipts(batch, _, _) { documents.read_batch(folder) returned batch.documents }
 
@@ -88,7 +91,7 @@ pub fn seal(
   batch = Batch(documents.read_batch(folder))
   check_receipt_names(batch.documents.map(document => document.name[..]))
 
-  entry = confirm(edit session, ledger_folder, batch.anchor())
+  entry = confirm(edit session, ledger_folder, batch.anchor(), previous)
   save_receipts(batch, entry, to) catch e {
     fail SealError.receipts_unsaved(entry.number, e.operator_message())
   }
@@ -119,10 +122,18 @@ fn check_receipt_names(names: [Str]) {
 // If the library's process dies, the call panics and the session is lost, so it's reopened. Asking
 // again is safe, because an anchor that reached the ledger keeps its entry. A failure that the
 // library reports isn't retried, since a second sync can succeed after the first has lost the data.
-fn confirm(edit session: Session, ledger_folder: grants.Writable, anchor: Anchor) -> Entry {
+fn confirm(
+  edit session: Session,
+  ledger_folder: grants.Writable,
+  anchor: Anchor,
+  previous: Entry?,
+) -> Entry {
   for attempt in 0..max_tries {
     if attempt > 0 { session = open_session(ledger_folder) }
-    answer = tasks.isolated(() => session.append(anchor, Clock.now())) catch _ { continue }
+    answer = tasks.isolated(() => session.append(anchor, Clock.now(), previous)) catch _ {
+      continue
+    }
+
     match answer {
       :ok(entry) => {
         if entry.anchor != anchor { fail SealError.wrong_confirmation }

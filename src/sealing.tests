@@ -20,7 +20,7 @@ with Fs, Disk, FileInfo, FileControl = disk_with_batch(), Process = unix.FakePro
 fn seal_day() -> Entry {
   ledger_folder = grants.writable("ledger")
   var session = open_session(ledger_folder)
-  seal(edit session, ledger_folder, "day", "out")
+  seal(edit session, ledger_folder, "day", "out", none)
 }
 
 fn expect_good_receipts(entry_number: Int) {
@@ -76,10 +76,13 @@ test "a full disk leaves no receipts, and the batch can be sealed again" {
   ledger_folder = grants.writable("ledger")
   var session = open_session(ledger_folder)
   Fs.free_bytes = 300
-  expect seal(edit session, ledger_folder, "day", "out") fails SealError.receipts_unsaved(1, _)
+  expect seal(edit session, ledger_folder, "day", "out", none) fails SealError.receipts_unsaved(
+    1,
+    _,
+  )
   expect not io.exists("out")
 
   Fs.free_bytes = 1_000_000
-  _ = seal(edit session, ledger_folder, "day", "out")
+  _ = seal(edit session, ledger_folder, "day", "out", none)
   expect_good_receipts(2)
 }
