@@ -86,3 +86,16 @@ test "a full disk leaves no receipts, and the batch can be sealed again" {
   _ = seal(edit session, ledger_folder, "day", "out", none)
   expect_good_receipts(2)
 }
+
+test "a name that marks an unfinished save is refused before anything is anchored" {
+  (document, to) = each(
+    (".partial-tree-of-scans", "out"),
+    ("box/.partial-tree-123/scan", "out"),
+    ("scan", ".partial-tree-of-day"),
+  )
+  Fs.files["day/{document}"] = []
+  ledger_folder = grants.writable("ledger")
+  var session = open_session(ledger_folder)
+  expect seal(edit session, ledger_folder, "day", "./{to}", none) fails SealError
+  expect Ledger.append never called
+}
