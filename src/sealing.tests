@@ -99,3 +99,41 @@ test "a name that marks an unfinished save is refused before anything is anchore
   expect seal(edit session, ledger_folder, "day", "./{to}", none) fails SealError
   expect Ledger.append never called
 }
+
+// Names are built from these, which are special to a file system, to std or to this program.
+table NamePiece | text: Str {
+  plain         | "a"
+  digits        | "123"
+  dot           | "."
+  space         | " "
+  backslash     | "\\"
+  newline       | "\n"
+  accent        | "é"
+  git           | ".git"
+  suffix        | ".receipt"
+  draft         | ".partial-"
+  tree_draft    | ".partial-tree-"
+  tree_of       | ".Partial-Tree-Of-"
+}
+
+test "whatever the names, a batch that's anchored gets its receipts" {
+  name = each(NamePiece.all).text + each(NamePiece.all).text
+  if name == ".." { return }  // No file can have this name.
+
+  (document, to) = each(
+    (copy name, "out"),
+    ("{name}/scan", "out"),
+    ("box/{name}/in/scan", "out"),
+    ("scan", copy name),
+  )
+  Fs.files["day/{document}"] = []
+  ledger_folder = grants.writable("ledger")
+  var session = open_session(ledger_folder)
+  _ = seal(edit session, ledger_folder, "day", "./{to}", none) catch _ {
+    expect Ledger.append never called
+    expect name.lower_ascii().starts_with(".partial-")  // Every other name can be sealed.
+    return
+  }
+
+  expect Fs.files.has("{to}/{document}.receipt")
+}
