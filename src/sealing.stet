@@ -19,6 +19,7 @@ const max_tries = 3
 pub type SealError =
   | has_receipts(folder: Text)
   | no_receipt_name(document: Text)
+  | reserved_name(name: Text)
   | cant_open_ledger(reason: Text)
   | ledger_failed(message: Text)
   | unconfirmed
@@ -31,6 +32,7 @@ pub SealError is Shown {
     match self {
       :has_receipts(folder) => "{folder} already exists, and receipts are never replaced"
       :no_receipt_name(document) => "rename {document}: its receipt's name is too long or is taken"
+      :reserved_name(name) => "rename the part of {name} that looks like an unfinished save"
       :cant_open_ledger(reason) => "can't open the ledger: {system.unquoted_line(reason)}"
       :ledger_failed(message) => "the ledger failed: {system.unquoted_line(message)}"
       :unconfirmed => "the ledger didn't confirm the root"
@@ -88,6 +90,7 @@ pub fn seal(
 
   // An entry can't be taken back, so first look for what would stop the receipts from being saved.
   if io.stat_no_follow(to) is not none { fail SealError.has_receipts("{to}") }
+  if is_reserved(last_name("{to}")) { fail SealError.reserved_name(last_name("{to}")) }
   batch = Batch(documents.read_batch(folder))
   check_receipt_names(batch.documents.map(document => document.name[..]))
 
@@ -98,6 +101,11 @@ pub fn seal(
 
   entry
 }
+
+fn last_name(path: Str) -> Str { path.cut_last('/').1 else path }
+
+// A tree that's being saved can't have such a name, or hold one.
+fn is_reserved(name: Str) -> Bool { file_trees.is_unfinished(system.raw_name_bytes(name)) }
 
 // The receipt of a document named deed can't be saved if the batch also has a folder deed.receipt.
 fn check_receipt_names(names: [Str]) {
@@ -112,8 +120,9 @@ fn check_receipt_names(names: [Str]) {
 
   for name in names {
     receipt = name + receipt_suffix
-    (_, some(file_name)) = "/{receipt}".cut_last('/') else panic("it starts with a slash")
-    if system.raw_name_bytes(file_name).size > max_file_name_bytes or folders.has(receipt) {
+    if receipt.split('/').any(is_reserved) { fail SealError.reserved_name(name) }
+    if system.raw_name_bytes(last_name(receipt)).size > max_file_name_bytes
+        or folders.has(receipt) {
       fail SealError.no_receipt_name(name)
     }
   }

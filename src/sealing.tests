@@ -96,7 +96,7 @@ test "a name that marks an unfinished save is refused before anything is anchore
   Fs.files["day/{document}"] = []
   ledger_folder = grants.writable("ledger")
   var session = open_session(ledger_folder)
-  expect seal(edit session, ledger_folder, "day", "./{to}", none) fails SealError
+  expect seal(edit session, ledger_folder, "day", "./{to}", none) fails SealError.reserved_name(_)
   expect Ledger.append never called
 }
 
