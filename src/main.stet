@@ -75,6 +75,11 @@ fn folder_name(folder: Path) -> Text {
 
 // Stops at the first batch that fails, so that the ledger has them in the order given.
 fn seal(batches: [cli.File], options: Seal) -> u8 {
+  // Exit code 0 means that every batch was sealed.
+  claim if succeeds and result == 0 {
+    every batch in batches { sealing.seal(folder: batch.path()) returned _ }
+  }
+
   // A restart of the library can't make the run forget its last entry.
   claim before sealing.seal(_, _, _, _, sent) {
     if sent is some(entry) { last sealing.seal returned entry } else { sealing.seal never called }

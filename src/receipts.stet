@@ -12,7 +12,11 @@ pub data Anchor { root: Hash, batch_size: BatchSize }
 // The start of a node's hash. It's too short to prove anything, and only locates a mismatch.
 type Mark = [u8; 4]
 
-fn mark_of(node: Hash) -> Mark { [node[0], node[1], node[2], node[3]] }
+fn mark_of(node: Hash) -> Mark {
+  claim result[..] == node[..4]
+
+  [node[0], node[1], node[2], node[3]]
+}
 
 pub type Receipt {
   pub readonly entry: EntryNumber,
@@ -28,7 +32,11 @@ pub type Receipt {
 pub Receipt is Json { is_saved = true }
 
 pub fn Receipt.encode(self) -> Text {
+  // It reads back as the same receipt.
   claim json.try_decode<Receipt>(result) == self
+
+  // It means the same to the strict reader, which is the one that a verifier uses.
+  claim json.is_lossless_when_strict<Receipt>() and json.means_strictly(result.bytes, self)
 
   json.encode(self)
 }
@@ -113,6 +121,7 @@ pub fn Batch.anchor(self) -> Anchor { Anchor { root: @tree.root(), batch_size: @
 pub fn Batch.receipt(self, position: Size, entry: EntryNumber) -> Receipt {
   require position < @documents.size
   claim result.entry == entry and result.position == position
+  claim result.batch_size == @documents.size and @anchor().batch_size == @documents.size
   claim result.replays_to(@documents[position].hash, @anchor().root)
   claim result.check(@documents[position].hash, @anchor()) == :yes
 
