@@ -51,34 +51,6 @@ test "a file or a folder that can't be read fails the batch" {
   expect read_batch("day") fails io.Error { reason: :denied, .. }
 }
 
-// Stands for another program, which saves day/will whenever a file has just been read.
-type Editor { contents: Text }
-
-Editor is Disk {
-  forward open, open_like, open_to_change, open_above, save_target, draft, draft_in_turn, draft_like
-  forward create_to_replace, publish, copy_range, read_at, write_at, sync, sync_yielding, resize
-  forward reserve, truncate_and_reopen, size, stat_file, lock, is_locked, sync_parent, unlink
-  forward keep_open, free_space, close, real_path
-
-  fn read_at_yielding(
-    self,
-    file: system.OpenFile,
-    at: Int,
-    edit into: [u8],
-  ) -> Disk.read_at_yielding {
-    answer = Disk.read_at_yielding(file, at, edit into)
-    Fs.write_file("day/will", @contents)
-    answer
-  }
-}
-
-test "a file that shrinks, is rewritten or grows while it's read gets no hash" {
-  _ = tasks.sleep(1s)  // So that the edit has a later time than the file.
-  with Disk = Editor { contents: each("", "sane", "same and more") } {
-    expect hash_file("day/will") fails io.Error { reason: :changed, .. }
-  }
-}
-
 type Change =
   | replaced
   | rewritten
@@ -163,6 +135,23 @@ SharedDisk is Disk {
     answer = Disk.read_at_yielding(file, at, edit into)
     _ = OtherProgram.take_turn()
     answer
+  }
+}
+
+// Saves day/will on every turn.
+type Editor { contents: Text }
+
+Editor is OtherProgram {
+  fn take_turn(self) -> OtherProgram.take_turn {
+    Fs.write_file("day/will", @contents)
+    :done
+  }
+}
+
+test "a file that shrinks, is rewritten or grows while it's read gets no hash" {
+  _ = tasks.sleep(1s)  // So that the edit has a later time than the file.
+  with OtherProgram = Editor { contents: each("", "sane", "same and more") }, Disk = SharedDisk {} {
+    expect hash_file("day/will") fails io.Error { reason: :changed, .. }
   }
 }
 
