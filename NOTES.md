@@ -21,7 +21,7 @@
 - A batch's receipts go in a new folder with the batch's name. If that exists, the batch is refused, so receipts are never replaced.
 - The ledger and output folders are created if they're missing, and a new ledger folder is private to its owner. Neither may hold or be inside the other, or a batch.
 - Batches are sealed in the order given, and the run stops at the first that fails.
-- A run that fails or is killed after anchoring may leave an entry with no receipts. That's harmless: remove the batch's receipt folder if there is one, and seal it again for a new entry. Lost receipts can't be made again, since the salts are kept nowhere else.
+- A run that fails or is killed after anchoring may leave an entry with no receipts. If the batch has no receipt folder, seal it again for a new entry. If it has one, keep it: a folder appears only whole, even from a run that then fails, and may be another clerk's or another batch's. Lost receipts can't be made again, since the salts are kept nowhere else.
 - If the ledger library dies while the ledger is being opened, that's tried again, up to three times in all. If it dies later, the session is reopened and the anchor is sent again, also up to three times in all, and gets one entry. A library that doesn't answer a call within 60 seconds fails the run, and so does one that dies during a verify.
 - A ledger line that's torn or damaged stays, and keeps its number. Verifying against it is a failure (exit code 2), and other entries still work. A ledger that ends before the receipt's entry, as an old copy may, gives a no.
 - If an intact entry isn't on its own line, as when earlier lines or bytes have been deleted or added, nothing is sealed until the file is restored. Verifying an entry that has moved is a failure, and not a no.
