@@ -2,13 +2,7 @@
 
 ## Open questions about the spec
 - **Should a seal notice a ledger that was rolled back between runs?** It doesn't, and that breaks rule 6. After an old backup is restored, or the file is deleted, the next seal reuses the lost numbers, and their good receipts get a no. A mistyped `--ledger` likewise starts again at entry 1. Noticing takes a record outside the ledger's folder, such as a last entry that the clerk has to name, and a separate command to start a ledger.
-- **Should the ledger resist someone who can edit it?** It isn't signed or chained, so whoever can write the file can change an entry's date or root, and verify believes it. Nor is a clerk's clock checked, so an entry can be dated before the one above it. Refusing that would let one wrong date in the future block all sealing.
-- **Should sealing stop for good after the ledger fails to sync?** That run fails, but the next one appends as usual. A disk that has lost a write may also lose later ones to the same block. Cutting the unconfirmed line off would be safer, but the ledger would no longer only grow.
 - **Should receipts be private to the clerk?** They follow the umask, even for a private batch, so other users of the machine can usually list the documents' names and test a guess at their contents. Making `--out` private prevents that.
-- **Should two batches be able to have one name?** Receipts go by the last part of the folder's path, so 2027/02/07 is refused after 2027/01/07, unless it gets another `--out`.
-- **How can a verifier name the level at which a path stops matching?** Sibling hashes and a root only say whether it matches. So a receipt also has a four-byte mark of its own node at each level below the root. Marks only locate a mismatch: a yes always needs the whole root.
-- **Where does an offline verifier get the root?** From a copy of the ledger folder, which they have to get from a source that they trust. A root in the receipt would prove nothing, since a forger could write that too.
-- **How much may a receipt reveal?** A plain sibling hash would let its holder confirm a guess at the next document, or see that it's a duplicate. So each leaf has a random salt, which is only in its own receipt. The same documents therefore get a new root each time they're sealed.
 
 ## Rules that must always hold
 1. My receipt, replayed with my document, gives exactly the root that the ledger holds.
@@ -23,15 +17,19 @@
 - A batch is every file in and below its folder, hidden ones included, in order of name. Only contents are sealed, so a document can be renamed, and duplicates can use each other's receipts.
 - A batch is refused whole, before it's anchored, if it has no files, has a link or a special file, or has a file that can't be read. So is one where adding .receipt to a name would make it longer than 255 bytes, or the name of one of the batch's folders, and one where a receipt or a folder would have a name that marks an unfinished save, such as .partial-tree-of-scans.
 - A batch is also refused if any file is added, removed, moved or changed, even in its permissions, between the listing of its folder and the reading of its last document. Seal it again once the folder is quiet.
-- A batch's receipts go in a new folder with the batch's name. If that exists, the batch is refused, so receipts are never replaced.
+- A batch's receipts go in a new folder with the batch's name. If that exists, the batch is refused, so receipts are never replaced. Two batches therefore can't have one name in one output folder: 2027/02/07 is refused after 2027/01/07, unless it gets another `--out`.
 - The ledger and output folders are created if they're missing, and a new ledger folder is private to its owner. Neither may hold or be inside the other, or a batch.
 - Batches are sealed in the order given, and the run stops at the first that fails.
 - A run that fails or is killed after anchoring may leave an entry with no receipts, as each try with a full or read-only output folder does. If the batch has no receipt folder, seal it again for a new entry. If it has one, keep it: a folder appears only whole, even from a run that then fails, and may be another clerk's or another batch's. Lost receipts can't be made again, since the salts are kept nowhere else.
 - If the ledger library dies while the ledger is being opened, that's tried again, up to three times in all. If it dies later, the session is reopened and the anchor is sent again, also up to three times in all, and gets one entry. A library that doesn't answer a call within 60 seconds fails the run, and so does one that dies during a verify.
+- A failed sync of the ledger fails only that run. Its line stays, and the next run appends as usual, though a disk that has lost one write may lose later ones to the same block.
 - A ledger line that's torn or damaged stays, and keeps its number. Verifying against it is a failure (exit code 2), and other entries still work. A ledger that ends before the receipt's entry, as an old copy may, gives a no.
 - If an intact entry isn't on its own line, as when earlier lines or bytes have been deleted or added, nothing is sealed until the file is restored. Verifying an entry that has moved is a failure, and not a no.
 - An append fails if the ledger no longer has the entry of the run's previous batch, even if the library has restarted since. It also fails if the file has been replaced or has shrunk since the library opened it. Restore the file before sealing again.
 - Otherwise, lines that someone cuts from the ledger aren't noticed if no intact entry follows them, as after a cut from the end between runs. Their numbers would be used again, and published copies are the defense against that.
+- The ledger isn't signed or chained, so whoever can write the file can change an entry's date or root, and verify believes it. A verifier takes the root from a copy of the ledger that they trust, and never from the receipt.
+- Each leaf has a random salt, which is only in its own receipt. So the same documents get a new root each time they're sealed.
+- A receipt's marks only locate a mismatch. A yes always needs the whole root.
 - A document that's verified has to be a regular file, and not a pipe.
 - A receipt that's malformed gets a no, and so does one with a damaged mark, even if its siblings lead to the root.
-- An entry's time is when it was sealed, by the clerk's clock, in UTC and whole seconds. A clock that's before 1970 or after 9999 fails the run. The batch folder's name isn't in the ledger.
+- An entry's time is when it was sealed, by the clerk's clock, in UTC and whole seconds. A clock that's before 1970 or after 9999 fails the run. It isn't checked against earlier entries, so an entry can be dated before the one above it. The batch folder's name isn't in the ledger.
