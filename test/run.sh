@@ -18,6 +18,10 @@ expect_text() {
   grep -qF -- "$2" "$1" || { echo "expected '$2' in $1, but got: $(cat "$1")"; exit 1; }
 }
 
+expect_mode() {
+  [ -n "$(find "$1" -prune -perm "$2")" ] || { echo "expected mode $2, but got: $(ls -ld "$1")"; exit 1; }
+}
+
 mkdir -p mon/box tue
 echo same > mon/will
 echo same > mon/box/deed
@@ -45,6 +49,24 @@ mkdir wed
 mkfifo wed/pipe
 expect_exit 2 seal wed --ledger ledger --out receipts
 expect_text err '"pipe" is a link or a special file'
+
+# A new output folder is private, as a new ledger folder is, and so are the new folders above it.
+for mask in 022 000; do
+  umask $mask
+  expect_exit 0 seal tue --ledger books-$mask/ledger --out issued-$mask/2027
+  for folder in books-$mask books-$mask/ledger issued-$mask issued-$mask/2027; do
+    expect_mode $folder 700
+  done
+done
+
+# One that exists keeps its mode, and gets no warning.
+umask 022
+for mode in 700 755 2770; do
+  mkdir -m $mode kept-$mode
+  expect_exit 0 seal tue --ledger ledger --out kept-$mode
+  expect_mode kept-$mode $mode
+  test ! -s err
+done
 
 expect_exit 0 --help
 expect_text out usage
