@@ -2,7 +2,6 @@
 
 ## Open questions about the spec
 - **Should a seal notice a ledger that was rolled back between runs?** It doesn't, and that breaks rule 6. After an old backup is restored, or the file is deleted, the next seal reuses the lost numbers, and their good receipts get a no. A mistyped `--ledger` likewise starts again at entry 1. Noticing takes a record outside the ledger's folder, such as a last entry that the clerk has to name, and a separate command to start a ledger.
-- **Should receipts be private to the clerk?** They follow the umask, even for a private batch, so other users of the machine can usually list the documents' names and test a guess at their contents. Making `--out` private prevents that.
 
 ## Rules that must always hold
 1. My receipt, replayed with my document, gives exactly the root that the ledger holds.
@@ -18,7 +17,7 @@
 - A batch is refused whole, before it's anchored, if it has no files, has a link or a special file, or has a file that can't be read. So is one where adding .receipt to a name would make it longer than 255 bytes, or the name of one of the batch's folders, and one where a receipt or a folder would have a name that marks an unfinished save, such as .partial-tree-of-scans.
 - A batch is also refused if any file is added, removed, moved or changed, even in its permissions, between the listing of its folder and the reading of its last document. Seal it again once the folder is quiet.
 - A batch's receipts go in a new folder with the batch's name. If that exists, the batch is refused, so receipts are never replaced. Two batches therefore can't have one name in one output folder: 2027/02/07 is refused after 2027/01/07, unless it gets another `--out`.
-- The ledger and output folders are created if they're missing, and a new ledger folder is private to its owner. Neither may hold or be inside the other, or a batch.
+- The ledger and output folders are created if they're missing. Each new one is private to its owner, as are any new folders above it, and one that exists keeps its permissions. Receipts follow the umask, so it's the output folder that hides them. Neither folder may hold or be inside the other, or a batch.
 - Batches are sealed in the order given, and the run stops at the first that fails.
 - A run that fails or is killed after anchoring may leave an entry with no receipts, as each try with a full or read-only output folder does. If the batch has no receipt folder, seal it again for a new entry. If it has one, keep it: a folder appears only whole, even from a run that then fails, and may be another clerk's or another batch's. Lost receipts can't be made again, since the salts are kept nowhere else.
 - If the ledger library dies while the ledger is being opened, that's tried again, up to three times in all. If it dies later, the session is reopened and the anchor is sent again, also up to three times in all, and gets one entry. A library that doesn't answer a call within 60 seconds fails the run, and so does one that dies during a verify.

@@ -25,6 +25,7 @@ claim before Batch.receipt(batch, _, number) {
 claim never uses files except [
   files.read,
   io.make_folders,
+  io.make_private_folders,
   io.sync_parent,
   Ledger,
   sealing.save_receipts,
@@ -73,6 +74,12 @@ fn folder_name(folder: Path) -> Text {
   name
 }
 
+// A new one is private. `make_private_folders` would warn of one that exists and is shared, or
+// refuse it if it's another clerk's.
+fn make_output_folder(out: Path) {
+  if io.exists(out) { io.make_folders(out) } else { io.make_private_folders(out) }
+}
+
 // Stops at the first batch that fails, so that the ledger has them in the order given.
 fn seal(batches: [cli.File], options: Seal) -> u8 {
   // Exit code 0 means that every batch was sealed.
@@ -95,7 +102,7 @@ fn seal(batches: [cli.File], options: Seal) -> u8 {
   ledger_folder = options.ledger.path()
   io.make_folders(ledger_folder)
   io.sync_parent(ledger_folder)  // The runtime may have made it already, to grant it.
-  io.make_folders(options.out.path())
+  make_output_folder(options.out.path())
   writable_ledger = grants.writable(ledger_folder)
   var session = sealing.open_session(writable_ledger) catch e {
     return report_failure("{options.ledger}: {e}")
