@@ -10,6 +10,7 @@ import ./ledger { Entry, Ledger }
 import ./receipts { Batch }
 import ./sealing
 import ./verifying
+import ./last_entry
 
 // No receipt is written before the ledger confirms its root's entry, and each names that entry.
 claim before sealing.save_receipts(batch, entry, _) {
@@ -24,9 +25,12 @@ claim before Batch.receipt(batch, _, number) {
 
 claim never uses files except [
   files.read,
+  io.Folder.lock,
+  io.Folder.open_to_edit,
   io.make_folders,
   io.make_private_folders,
   io.sync_parent,
+  last_entry.save,
   Ledger,
   sealing.save_receipts,
 ]
@@ -88,7 +92,7 @@ fn seal(batches: [cli.File], options: Seal) -> u8 {
   }
 
   // A restart of the library can't make the run forget its last entry.
-  claim before sealing.seal(_, _, _, _, sent) {
+  claim before sealing.seal(previous: sent) {
     if sent is some(entry) { last sealing.seal returned entry } else { sealing.seal never called }
   }
 
@@ -102,7 +106,8 @@ fn seal(batches: [cli.File], options: Seal) -> u8 {
   ledger_folder = options.ledger.path()
   io.make_folders(ledger_folder)
   io.sync_parent(ledger_folder)  // The runtime may have made it already, to grant it.
-  make_output_folder(options.out.path())
+  out = options.out.path()
+  make_output_folder(out)
   writable_ledger = grants.writable(ledger_folder)
   var session = sealing.open_session(writable_ledger) catch e {
     return report_failure("{options.ledger}: {e}")
@@ -110,8 +115,8 @@ fn seal(batches: [cli.File], options: Seal) -> u8 {
 
   var previous: Entry? = none
   for batch in batches {
-    to: Path = "{options.out.path()}/{folder_name(batch.path())}"
-    entry = sealing.seal(edit session, writable_ledger, batch.path(), to, previous) catch e {
+    name = folder_name(batch.path())
+    entry = sealing.seal(edit session, writable_ledger, batch.path(), out, name, previous) catch e {
       return report_failure("{batch}: {e}")
     }
 

@@ -57,6 +57,16 @@ test "folders that are missing or overlap are refused before anything is anchore
   })
 }
 
+test "a batch named .last-entry is refused before it's anchored" with scenarios {
+  with_two_batches(() => {
+    write_file("filed/.last-entry/permit", "the permit\n")
+    expect run_command("seal filed/.last-entry --ledger L --out R") == failure(
+      "filed/.last-entry: rename the batch: the output folder needs the name .last-entry"
+    )
+    expect Ledger.append never called and read_file("R/.last-entry") is none
+  })
+}
+
 fn with_sealed_batches(scene: fn()) {
   with_two_batches(() => {
     expect run_command("seal mon tue --ledger L --out R").exit_code == 0

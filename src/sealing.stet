@@ -5,6 +5,7 @@ import io
 import system
 import tasks
 import ./documents
+import ./last_entry
 import ./ledger { Entry, Ledger, Session }
 import ./receipts { Anchor, Batch }
 
@@ -20,11 +21,13 @@ pub type SealError =
   | has_receipts(folder: Text)
   | no_receipt_name(document: Text)
   | reserved_name(name: Text)
+  | named_like_last_entry
   | cant_open_ledger(reason: Text)
   | ledger_failed(message: Text)
   | unconfirmed
   | keeps_stopping
   | wrong_confirmation
+  | last_entry_unsaved(entry: Int, reason: Text)
   | receipts_unsaved(entry: Int, reason: Text)
 
 pub SealError is Shown {
@@ -33,11 +36,13 @@ pub SealError is Shown {
       :has_receipts(folder) => "{folder} already exists, and receipts are never replaced"
       :no_receipt_name(document) => "rename {document}: its receipt's name is too long or is taken"
       :reserved_name(name) => "rename the part of {name} that looks like an unfinished save"
+      :named_like_last_entry => "rename the batch: the output folder needs the name .last-entry"
       :cant_open_ledger(reason) => "can't open the ledger: {system.unquoted_line(reason)}"
       :ledger_failed(message) => "the ledger failed: {system.unquoted_line(message)}"
       :unconfirmed => "the ledger didn't confirm the root"
       :keeps_stopping => "the ledger library stopped {max_tries} times without confirming the root"
       :wrong_confirmation => "the ledger confirmed another batch's root"
+      :last_entry_unsaved(entry, reason) => "it's anchored in entry {entry}, but has no receipts, since saving .last-entry failed: {system.unquoted_line(reason)}"
       :receipts_unsaved(entry, reason) => "it's anchored in entry {entry}, but saving its receipts failed: {system.unquoted_line(reason)}"
     }
   }
@@ -75,32 +80,40 @@ fn open_once(ledger_folder: grants.Writable) -> Session {
   }
 }
 
-// Seals the documents in `folder`. Their receipts go in the new folder `to`. `previous` is the
-// entry of the run's last batch, which the ledger still has to have.
+// Seals the documents in `folder`. Their receipts go in a new folder in `out`, called `name`.
+// `previous` is the entry of the run's last batch, which the ledger still has to have.
 pub fn seal(
   edit session: Session,
   ledger_folder: grants.Writable,
   folder: Path,
-  to: Path,
+  out: Path,
+  name: Str,
   previous: Entry?,
 ) -> Entry {
   claim before Ledger.append(_, _, _, sent) { sent == previous }
-  claim if succeeds { save_receipts(_, result, to) returned _ }
+  claim if succeeds {
+    save_receipts(_, result, receipt_folder(out, name)) returned _
+  }
+
   claim before save_receipts(batch, _, _) { documents.read_batch(folder) returned batch.documents }
 
   // An entry can't be taken back, so first look for what would stop the receipts from being saved.
+  to = receipt_folder(out, name)
+  if name == last_entry.file_name { fail SealError.named_like_last_entry }
   if io.stat_no_follow(to) is not none { fail SealError.has_receipts("{to}") }
-  if is_reserved(last_name("{to}")) { fail SealError.reserved_name(last_name("{to}")) }
+  if is_reserved(name) { fail SealError.reserved_name(name) }
   batch = Batch(documents.read_batch(folder))
   check_receipt_names(batch.documents.map(document => document.name[..]))
 
-  entry = confirm(edit session, ledger_folder, batch.anchor(), previous)
+  entry = confirm_and_record(edit session, ledger_folder, batch.anchor(), previous, out)
   save_receipts(batch, entry, to) catch e {
     fail SealError.receipts_unsaved(entry.number, e.operator_message())
   }
 
   entry
 }
+
+fn receipt_folder(out: Path, name: Str) -> Path { "{out}/{name}" }
 
 fn last_name(path: Str) -> Str { path.cut_last('/').1 else path }
 
@@ -126,6 +139,22 @@ fn check_receipt_names(names: [Str]) {
       fail SealError.no_receipt_name(name)
     }
   }
+}
+
+// Returns the anchor's entry, once both the ledger and the output folder have it on disk.
+fn confirm_and_record(
+  edit session: Session,
+  ledger_folder: grants.Writable,
+  anchor: Anchor,
+  previous: Entry?,
+  out: Path,
+) -> Entry {
+  // Clerks who share the folder take turns, so that they record their entries in order.
+  folder = io.Folder.open_to_edit(out)
+  _lock = folder.lock()
+  entry = confirm(edit session, ledger_folder, anchor, previous)
+  last_entry.save(folder, entry) catch e { fail SealError.last_entry_unsaved(entry.number, "{e}") }
+  entry
 }
 
 // If the library's process dies, the call panics and the session is lost, so it's reopened. Asking

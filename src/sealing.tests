@@ -20,7 +20,7 @@ with Fs, Disk, FileInfo, FileControl = disk_with_batch(), Process = unix.FakePro
 fn seal_day() -> Entry {
   ledger_folder = grants.writable("ledger")
   var session = open_session(ledger_folder)
-  seal(edit session, ledger_folder, "day", "out", none)
+  seal(edit session, ledger_folder, "day", ".", "out", none)
 }
 
 fn expect_good_receipts(entry_number: Int) {
@@ -44,6 +44,18 @@ test "the ledger confirms the root before any receipt file appears" {
   expect before Disk.write_at(_, _, _) { Ledger.append returned :ok(_) }
 }
 
+test "the entry is recorded before any receipt file appears" {
+  entry = seal_day()
+  expect Fs.files[".last-entry"] == last_entry.line_of(entry).bytes
+  expect before Fs.mkdir(_, _) { Disk.publish called }
+}
+
+test "if the entry can't be recorded, the batch gets no receipts" {
+  Fs.free_bytes = 100
+  expect seal_day() fails SealError.last_entry_unsaved(1, _)
+  expect io.list_names(".") == ["day"]
+}
+
 test "without a confirmation, nothing is written" {
   stranger = Entry {
     number: 1,
@@ -60,7 +72,7 @@ test "without a confirmation, nothing is written" {
 
 test "old receipts are left alone, and nothing is anchored" {
   Fs.files["out/will.receipt"] = copy "old".bytes
-  expect seal_day() fails SealError.has_receipts("out")
+  expect seal_day() fails SealError.has_receipts("./out")
   expect Ledger.append never called
 }
 
@@ -75,15 +87,19 @@ test "a name that no receipt can have is refused before anything is anchored" {
 test "a full disk leaves no receipts, and the batch can be sealed again" {
   ledger_folder = grants.writable("ledger")
   var session = open_session(ledger_folder)
-  Fs.free_bytes = 300
-  expect seal(edit session, ledger_folder, "day", "out", none) fails SealError.receipts_unsaved(
-    1,
-    _,
-  )
+  Fs.free_bytes = 300  // .last-entry fits, and the receipts don't.
+  expect seal(
+    edit session,
+    ledger_folder,
+    "day",
+    ".",
+    "out",
+    none,
+  ) fails SealError.receipts_unsaved(1, _)
   expect not io.exists("out")
 
   Fs.free_bytes = 1_000_000
-  _ = seal(edit session, ledger_folder, "day", "out", none)
+  _ = seal(edit session, ledger_folder, "day", ".", "out", none)
   expect_good_receipts(2)
 }
 
@@ -96,7 +112,7 @@ test "a name that marks an unfinished save is refused before anything is anchore
   Fs.files["day/{document}"] = []
   ledger_folder = grants.writable("ledger")
   var session = open_session(ledger_folder)
-  expect seal(edit session, ledger_folder, "day", "./{to}", none) fails SealError.reserved_name(_)
+  expect seal(edit session, ledger_folder, "day", ".", to, none) fails SealError.reserved_name(_)
   expect Ledger.append never called
 }
 
@@ -114,6 +130,7 @@ table NamePiece | text: Str {
   draft         | ".partial-"
   tree_draft    | ".partial-tree-"
   tree_of       | ".Partial-Tree-Of-"
+  last_entry    | "last-entry"
 }
 
 test "whatever the names, a batch that's anchored gets its receipts" {
@@ -129,9 +146,11 @@ test "whatever the names, a batch that's anchored gets its receipts" {
   Fs.files["day/{document}"] = []
   ledger_folder = grants.writable("ledger")
   var session = open_session(ledger_folder)
-  _ = seal(edit session, ledger_folder, "day", "./{to}", none) catch _ {
+  _ = seal(edit session, ledger_folder, "day", ".", to, none) catch _ {
     expect Ledger.append never called
-    expect name.lower_ascii().starts_with(".partial-")  // Every other name can be sealed.
+
+    // Every other name can be sealed.
+    expect name.lower_ascii().starts_with(".partial-") or to == ".last-entry"
     return
   }
 

@@ -75,6 +75,9 @@ class Run:
     def entry_count(self):
         return len((self.folder / "anchors.ledger").read_text().splitlines())
 
+    def output(self):
+        return sorted(os.listdir(self.out))
+
     def pause_after_first_append(self):
         """Stops the program, lets its library finish that append, and takes the lock back."""
         wait_for(self.waiting_library)
@@ -201,7 +204,7 @@ for bytes_cut in [1, len(earlier_line), 2 * len(earlier_line)]:
         run.process.send_signal(signal.SIGCONT)
         errors = run.process.communicate(timeout=30)[1]
         assert run.process.returncode == 2 and "lost entries while it was open" in errors, errors
-        assert path.read_bytes() == kept and os.listdir(run.out) == ["mon"]
+        assert path.read_bytes() == kept and run.output() == [".last-entry", "mon"]
 
 with run_between_batches("loses-its-entry-during-a-restart", earlier_line) as run:
     run.kill_idle_library()
@@ -210,7 +213,7 @@ with run_between_batches("loses-its-entry-during-a-restart", earlier_line) as ru
     errors = run.process.communicate(timeout=30)[1]
     assert run.entry_count() == 1, "entry 2 was given to a second root"
     assert run.process.returncode == 2 and "lost entries while it was open" in errors, errors
-    assert os.listdir(run.out) == ["mon"]
+    assert run.output() == [".last-entry", "mon"]
 
 
 def replace(path, text):
@@ -252,7 +255,7 @@ for restarts in [False, True]:
             run.resume()
             errors = run.process.communicate(timeout=30)[1]
             assert run.process.returncode == 2, f"{name}, {restarts=}: the run went on"
-            assert "tue: the ledger failed: " in errors and os.listdir(run.out) == ["mon"], errors
+            assert "tue: the ledger failed: " in errors and run.output() == [".last-entry", "mon"], errors
             assert (path.read_text() if path.exists() else "") == kept, (name, restarts)
 
     # Another clerk's entry is no loss.

@@ -1,5 +1,5 @@
 #!/usr/bin/env python3
-"""Watches and breaks the ledger's syncs, by running the built program, $PROGRAM, under strace."""
+"""Watches and breaks a seal's syncs, by running the built program, $PROGRAM, under strace."""
 import os, re, shutil, subprocess, sys
 from pathlib import Path
 
@@ -22,36 +22,40 @@ class Run:
         self.top = Path(name).resolve()
         self.top.mkdir()
         command = ["strace", "-f", "-y", "-o", self.top / "trace"]
-        command += ["-e", "trace=write,fsync,fdatasync,mkdirat"]
+        command += ["-e", "trace=write,fsync,fdatasync,mkdirat,/^rename"]
         if fault:
             command += ["-P", self.top / at, "-e", f"inject=fsync,fdatasync:{fault}"]
         command += [PROGRAM, "seal", *BATCHES, "--ledger", self.top / "ledger", "--out", self.top / "out"]
         self.process = subprocess.run(command, capture_output=True, text=True, timeout=50)
 
     def steps(self):
-        """What was done to the ledger, and when each folder of receipts was begun, in order."""
+        """What was done to the ledger and the output folder, in order."""
         patterns = {
             "sync folder": r"sync\(\d+<.*/ledger>",
             "write entry": r"write\(\d+<.*/anchors\.ledger>",
             "sync entry": r"sync\(\d+<.*/anchors\.ledger>",
+            "sync record": r"sync\(\d+<.*/out/.*last-entry",
+            "name record": r'rename.*"\.last-entry"',
+            "sync out": r"sync\(\d+<.*/out>",
             "begin receipts": r"mkdirat\(\d+<.*/out>",
         }
         lines = (self.top / "trace").read_text().splitlines()
         return [step for line in lines for step, pattern in patterns.items() if re.search(pattern, line)]
 
-    def expect_failure(self, message):
+    def expect_failure(self, message, output=()):
         assert self.process.returncode == 2 and message in self.process.stderr, self.process
-        assert self.process.stdout == "" and os.listdir(self.top / "out") == []
+        assert self.process.stdout == "" and os.listdir(self.top / "out") == list(output)
 
 
 for batch in BATCHES:
     Path(batch).mkdir()
     Path(batch, "deed").write_text(batch)
 
-# The ledger's name and each entry are on disk before that entry's receipts are begun.
+# The ledger's name, an entry and then .last-entry are on disk before that entry's receipts are begun.
 run = Run("healthy")
 assert run.process.returncode == 0, run.process
-assert run.steps() == ["sync folder"] + ["write entry", "sync entry", "begin receipts"] * 2, run.steps()
+batch_steps = ["write entry", "sync entry", "sync record", "name record", "sync out", "begin receipts", "sync out"]
+assert run.steps() == ["sync folder"] + batch_steps * 2, run.steps()
 
 # A failed sync isn't tried again, since a second one can succeed after the data has been lost.
 run = Run("entry-sync-fails", FAIL)
@@ -61,6 +65,9 @@ assert run.steps() == ["write entry", "sync entry"], run.steps()
 run = Run("folder-sync-fails", FAIL, at="ledger")
 run.expect_failure("can't open the ledger")
 assert run.steps() == ["sync folder"], run.steps()
+
+run = Run("record-sync-fails", FAIL, at="out")
+run.expect_failure("mon: it's anchored in entry 1, but has no receipts", output=[".last-entry"])
 
 # A restarted library finds the entry that was never synced, and has to sync it before confirming.
 run = Run("dies-before-each-sync", KILL)
