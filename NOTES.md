@@ -1,7 +1,7 @@
 # Notes
 
 ## Open questions about the spec
-- **Should a seal notice a ledger that was rolled back between runs?** It doesn't, and that breaks rule 6. After an old backup is restored, or the file is deleted, the next seal reuses the lost numbers, and their good receipts get a no. A mistyped `--ledger` likewise starts again at entry 1. Noticing takes a record outside the ledger's folder, such as a last entry that the clerk has to name, and a separate command to start a ledger.
+None.
 
 ## Rules that must always hold
 1. My receipt, replayed with my document, gives exactly the root that the ledger holds.
@@ -11,12 +11,17 @@
 5. No receipt is written before the ledger confirms its root's entry.
 6. A ledger entry is never changed or removed, and its number is never given to another root.
 7. My receipt tells nobody anything about the other documents, except how many there are and how many come before mine.
+8. While my output folder has its .last-entry, no seal into it reuses the number of an entry that was sealed into it.
+9. A run that's killed at any moment never makes a later seal refuse an intact ledger.
+10. The ledger library can write only to the ledger's folder.
 
 ## Other rules
 - A batch is every file in and below its folder, hidden ones included, in order of name. Only contents are sealed, so a document can be renamed, and duplicates can use each other's receipts.
 - A batch is refused whole, before it's anchored, if it has no files, has a link or a special file, or has a file that can't be read. So is one where adding .receipt to a name would make it longer than 255 bytes, or the name of one of the batch's folders, and one where a receipt or a folder would have a name that marks an unfinished save, such as .partial-tree-of-scans.
 - A batch is also refused if any file is added, removed, moved or changed, even in its permissions, between the listing of its folder and the reading of its last document. Seal it again once the folder is quiet.
 - An output folder keeps the ledger's line for the newest entry that was sealed into it, in the file .last-entry. That's on disk after the ledger confirms the entry, and before the batch's receipts appear. If it can't be saved, the run fails without them. A batch folder with that name is refused before it's anchored.
+- If .last-entry exists, nothing is anchored unless the ledger has that very line in its place. Later entries are fine. Otherwise the run exits with 2 and leaves the file alone, and the error names the entry and says to check `--ledger` or restore the ledger. A .last-entry that can't be read, isn't a regular file or isn't exactly one intact line stops the run too, with an error that names it. A folder without the file is sealed into unchecked, and gains it.
+- Clerks who share an output folder take turns, from reading .last-entry to replacing it, so it never goes back to an earlier entry. The turn is a lock on the folder, which anyone who can read the folder can hold. A run waits for it with no time limit, and says so after 10 seconds.
 - A batch's receipts go in a new folder with the batch's name. If that exists, the batch is refused, so receipts are never replaced. Two batches therefore can't have one name in one output folder: 2027/02/07 is refused after 2027/01/07, unless it gets another `--out`.
 - The ledger and output folders are created if they're missing. Each new one is private to its owner, as are any new folders above it, and one that exists keeps its permissions. Receipts follow the umask, so it's the output folder that hides them. Neither folder may hold or be inside the other, or a batch.
 - Batches are sealed in the order given, and the run stops at the first that fails.
@@ -26,7 +31,7 @@
 - A ledger line that's torn or damaged stays, and keeps its number. Verifying against it is a failure (exit code 2), and other entries still work. A ledger that ends before the receipt's entry, as an old copy may, gives a no.
 - If an intact entry isn't on its own line, as when earlier lines or bytes have been deleted or added, nothing is sealed until the file is restored. Verifying an entry that has moved is a failure, and not a no.
 - An append fails if the ledger no longer has the entry of the run's previous batch, even if the library has restarted since. It also fails if the file has been replaced or has shrunk since the library opened it. Restore the file before sealing again.
-- Otherwise, lines that someone cuts from the ledger aren't noticed if no intact entry follows them, as after a cut from the end between runs. Their numbers would be used again, and published copies are the defense against that.
+- Otherwise, lines that someone cuts from the ledger aren't noticed if no intact entry follows them and the output folder doesn't remember one of them. Their numbers would be used again, and published copies are the defense against that.
 - The ledger isn't signed or chained, so whoever can write the file can change an entry's date or root, and verify believes it. A verifier takes the root from a copy of the ledger that they trust, and never from the receipt.
 - Each leaf has a random salt, which is only in its own receipt. So the same documents get a new root each time they're sealed.
 - A receipt's marks only locate a mismatch. A yes always needs the whole root.

@@ -1,5 +1,5 @@
+import file_details
 import system { FakeDisk }
-import ./receipts { Anchor }
 
 with Fs, Disk, FileInfo, FileControl = FakeDisk.new()
 
@@ -28,4 +28,62 @@ test "a clerk replaces the file even if they may only read it, as they may anoth
   issued().save(file_name, line_of(Entry { ..tuesday(), number: 1 }), mode: 0o444)
   save(issued(), tuesday())
   expect Fs.files["issued/.last-entry"] == tuesday_line.bytes
+}
+
+test "a folder without the file remembers nothing" { expect load(issued()) is none }
+
+test "whatever entry is saved is read back" (number: EntryNumber, anchor: Anchor, seconds: u32) {
+  entry = Entry { number, anchor, sealed_at: Moment.from_seconds(each(Int(seconds), max_seconds)) }
+  save(issued(), entry)
+  expect load(issued()) == entry
+}
+
+fn expect_damaged(contents: [u8]) {
+  Fs.files["issued/.last-entry"] = copy contents
+  expect load(issued()) fails Damaged { path: "issued/.last-entry" }
+}
+
+test "a line with any bit wrong is damaged" {
+  for at in 0..line_bytes {
+    for bit in 0..8 {
+      var line = copy tuesday_line.bytes
+      line[at] ^= u8(1) << bit
+      expect_damaged(line)
+    }
+  }
+}
+
+test "so is less than a line, or more" {
+  for size in 0..line_bytes { expect_damaged(tuesday_line[..size]) }
+  for more in ["\n", " ", tuesday_line] { expect_damaged(tuesday_line + more) }
+  expect_damaged(tuesday_line.replace("\n", "\r\n"))
+}
+
+test "so is a number that no ledger can hold, even under a good CRC" {
+  numbers = each(
+    "00000000000000000000 00000000000000000001 00000000000000000000",
+    "-0000000000000000001 00000000000000000001 00000000000000000000",
+    "99999999999999999999 00000000000000000001 00000000000000000000",
+    "00000000000000000001 00000000000000000000 00000000000000000000",
+    "00000000000000000001 00072057594037927937 00000000000000000000",
+    "00000000000000000001 00000000000000000001 00000000253402300800",
+  )
+  fields = "{numbers} {"ab".repeat(32)}"
+  expect_damaged("{fields} {Int(crc.crc32(0, fields)).hex(8)}\n")
+}
+
+type Obstacle = denied | folder | broken_link
+
+test "a file that can't be read isn't taken for a missing one" {
+  out = issued()
+  match each(Obstacle.all) {
+    :denied => {
+      save(out, tuesday())
+      Fs.denied = ["issued/.last-entry"]
+    }
+    :folder => out.make_folders(file_name)
+    :broken_link => file_details.make_symlink("gone", "issued/.last-entry")
+  }
+
+  expect load(out) fails io.Error { path: "issued/.last-entry", .. }
 }

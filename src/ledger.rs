@@ -46,12 +46,18 @@ impl Session {
         Ok(Session { log: Mutex::new(log) })
     }
 
-    pub fn append(&self, anchor: &Anchor, now: SystemTime, previous: Option<&Entry>) -> Result<Entry> {
+    pub fn append(
+        &self,
+        anchor: &Anchor,
+        now: SystemTime,
+        previous: Option<&Entry>,
+        recorded: Option<&Entry>,
+    ) -> Result<Entry> {
         let mut log = self.log.lock().expect("an earlier append panicked");
 
         // Other sessions wait here. The system releases the lock if this process dies.
         log.file.lock()?;
-        let entry = log.append(anchor, now, previous);
+        let entry = log.append(anchor, now, [recorded, previous]);
         log.file.unlock()?;
         entry
     }
@@ -79,9 +85,9 @@ struct Log {
 
 impl Log {
     /// The caller holds the file's lock.
-    fn append(&mut self, anchor: &Anchor, now: SystemTime, previous: Option<&Entry>) -> Result<Entry> {
-        if let Some(entry) = previous {
-            self.check_still_has(entry)?;
+    fn append(&mut self, anchor: &Anchor, now: SystemTime, known: [Option<&Entry>; 2]) -> Result<Entry> {
+        for entry in known.into_iter().flatten() {
+            check_has(&self.path, entry).map_err(|error| format!("{LOST_ENTRIES}: {error}"))?;
         }
 
         self.catch_up()?;
@@ -107,15 +113,6 @@ impl Log {
         self.file.sync_all()?;
         self.check_still_in_place()?;
         Ok(entry.clone())
-    }
-
-    /// If the entry has gone, its receipts are void, and the next append might take its number.
-    fn check_still_has(&self, entry: &Entry) -> Result<()> {
-        let number = entry.number;
-        if read_entry(&self.file, start_of(number)?.try_into()?)?.as_ref() != Some(entry) {
-            return Err(format!("{LOST_ENTRIES}: entry {number} is missing or changed").into());
-        }
-        Ok(())
     }
 
     /// Reads the lines that have been added since the last call, by this session or another, and
@@ -154,6 +151,22 @@ impl Log {
         }
         Ok(())
     }
+}
+
+/// If the entry has gone, its receipts are void, and the next append might take its number. This
+/// opens the file by its name, as a verifier would, since a restore may have replaced it.
+fn check_has(path: &Path, entry: &Entry) -> Result<()> {
+    let number = entry.number;
+    let start = start_of(number)?;
+    let found = match File::open(path) {
+        Ok(file) if start < file.metadata()?.len().into() => read_entry(&file, start.try_into()?)?,
+        Err(error) if error.kind() != ErrorKind::NotFound => return Err(error.into()),
+        _ => None,
+    };
+    if found.as_ref() != Some(entry) {
+        return Err(format!("entry {number} is missing or changed, so check --ledger or restore the ledger").into());
+    }
+    Ok(())
 }
 
 /// The offset of an entry's line. For a huge number, that's beyond any file.

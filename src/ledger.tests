@@ -16,7 +16,7 @@ fn look_up(number: EntryNumber) -> Entry? {
 }
 
 fn Session.add(self, n: u8, now: Moment = noon) -> Entry {
-  :ok(entry) = @append(anchor(n), now, none) else panic("the append failed")
+  :ok(entry) = @append(anchor(n), now, none, none) else panic("the append failed")
   entry
 }
 
@@ -38,18 +38,26 @@ test "a reopened session goes on, and an anchor that's sent again keeps its entr
   expect reopened.add(2).number == 2
 }
 
-test "a session appends only if the ledger still has the caller's previous entry" {
+test "a session appends only if the ledger still has the entries that the caller knows" {
   first = new_session().add(1)
-  lost = each(Entry { ..first, number: 2 }, Entry { ..first, anchor: anchor(9) })
+  lost = each(
+    Entry { ..first, number: 2 },
+    Entry { ..first, number: Int.max_value() },
+    Entry { ..first, anchor: anchor(9) },
+    Entry { ..first, sealed_at: noon + 1s },
+  )
+  known: (Entry?, Entry?) = each((lost, none), (none, lost), (lost, first), (first, lost))
   session = new_session()
-  expect session.append(anchor(2), noon, lost) is :failed(_) and look_up(2) is none
-  expect session.append(anchor(2), noon, first) is :ok(Entry { number: 2, .. })
+  expect session.append(anchor(2), noon, known.0, known.1) is :failed(error)
+    and error.message.contains("entry {lost.number} is missing or changed")
+  expect look_up(2) is none
+  expect session.append(anchor(2), noon, first, first) is :ok(Entry { number: 2, .. })
 }
 
 test "a root can't be anchored with two batch sizes" {
   session = new_session()
   _ = session.add(1)
-  expect session.append(Anchor { ..anchor(1), batch_size: 9 }, noon, none) is :failed(_)
+  expect session.append(Anchor { ..anchor(1), batch_size: 9 }, noon, none, none) is :failed(_)
 }
 
 test "sessions that append at the same time get different numbers" {
@@ -65,7 +73,8 @@ test "an entry that couldn't be read back isn't confirmed" {
   session = new_session()
   entry = session.add(1, last_second)
   expect look_up(1) == entry and entry.sealed_at == last_second
-  expect session.append(anchor(2), each(last_second + 1s, Moment.epoch() - 1s), none) is :failed(_)
+  expect session.append(anchor(2), each(last_second + 1s, Moment.epoch() - 1s), none, none)
+    is :failed(_)
 }
 
 test "a folder with no ledger isn't taken for an empty one" {

@@ -224,9 +224,10 @@ SlowLedger is Ledger {
     anchor: Anchor,
     now: Moment,
     previous: Entry?,
+    recorded: Entry?,
   ) -> Ledger.append {
     if tasks.sleep(@appending) is :woke {
-      Ledger.append(session, anchor, now, previous)
+      Ledger.append(session, anchor, now, previous, recorded)
     } else {
       :timed_out
     }

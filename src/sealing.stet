@@ -27,6 +27,7 @@ pub type SealError =
   | unconfirmed
   | keeps_stopping
   | wrong_confirmation
+  | number_taken(entry: Int, recorded: Int)
   | last_entry_unsaved(entry: Int, reason: Text)
   | receipts_unsaved(entry: Int, reason: Text)
 
@@ -42,6 +43,7 @@ pub SealError is Shown {
       :unconfirmed => "the ledger didn't confirm the root"
       :keeps_stopping => "the ledger library stopped {max_tries} times without confirming the root"
       :wrong_confirmation => "the ledger confirmed another batch's root"
+      :number_taken(entry, recorded) => "the ledger confirmed entry {entry}, so it has lost entry {recorded} meanwhile: restore the ledger"
       :last_entry_unsaved(entry, reason) => "it's anchored in entry {entry}, but has no receipts, since saving .last-entry failed: {system.unquoted_line(reason)}"
       :receipts_unsaved(entry, reason) => "it's anchored in entry {entry}, but saving its receipts failed: {system.unquoted_line(reason)}"
     }
@@ -90,7 +92,7 @@ pub fn seal(
   name: Str,
   previous: Entry?,
 ) -> Entry {
-  claim before Ledger.append(_, _, _, sent) { sent == previous }
+  claim before Ledger.append(previous: sent) { sent == previous }
   claim if succeeds {
     save_receipts(_, result, receipt_folder(out, name)) returned _
   }
@@ -149,10 +151,17 @@ fn confirm_and_record(
   previous: Entry?,
   out: Path,
 ) -> Entry {
-  // Clerks who share the folder take turns, so that they record their entries in order.
+  // Clerks who share the folder take turns, so that each looks for the entry of the one before.
   folder = io.Folder.open_to_edit(out)
   _lock = folder.lock()
-  entry = confirm(edit session, ledger_folder, anchor, previous)
+  recorded = last_entry.load(folder)
+  entry = confirm(edit session, ledger_folder, anchor, previous, recorded)
+
+  // The ledger may have been cut in the instant after the library found the recorded entry.
+  if recorded is some(newest) and entry.number <= newest.number {
+    fail SealError.number_taken(entry.number, newest.number)
+  }
+
   last_entry.save(folder, entry) catch e { fail SealError.last_entry_unsaved(entry.number, "{e}") }
   entry
 }
@@ -165,10 +174,11 @@ fn confirm(
   ledger_folder: grants.Writable,
   anchor: Anchor,
   previous: Entry?,
+  recorded: Entry?,
 ) -> Entry {
   for attempt in 0..max_tries {
     if attempt > 0 { session = open_session(ledger_folder) }
-    answer = tasks.isolated(() => session.append(anchor, Clock.now(), previous)) catch _ {
+    answer = tasks.isolated(() => session.append(anchor, Clock.now(), previous, recorded)) catch _ {
       continue
     }
 

@@ -56,6 +56,39 @@ test "if the entry can't be recorded, the batch gets no receipts" {
   expect io.list_names(".") == ["day"]
 }
 
+// Stands for a ledger that's emptied just after the library has found the recorded entry in it.
+type CutAfterChecking {}
+
+CutAfterChecking is Ledger {
+  forward open, find
+
+  fn append(
+    self,
+    session: Session,
+    anchor: Anchor,
+    now: Moment,
+    _previous: Entry?,
+    _recorded: Entry?,
+  ) -> Ledger.append {
+    Ledger.append(session, anchor, now, none, none)
+  }
+}
+
+test "an entry that isn't after the recorded one is neither recorded nor given receipts" {
+  recorded = Entry {
+    number: each(1, 2),
+    anchor: Anchor { root: [7; 32], batch_size: 3 },
+    sealed_at: Moment.epoch(),
+  }
+
+  last_entry.save(io.Folder.open_to_edit("."), recorded)
+  with Ledger = CutAfterChecking {} {
+    expect seal_day() fails SealError.number_taken(1, recorded.number)
+  }
+
+  expect Fs.files[".last-entry"] == last_entry.line_of(recorded).bytes and not io.exists("out")
+}
+
 test "without a confirmation, nothing is written" {
   stranger = Entry {
     number: 1,

@@ -8,6 +8,12 @@ LEDGER = Path("ledger/anchors.ledger")
 LINE_BYTES = 137
 
 
+def rewrite(contents):
+    """Changes the ledger, and has the output folder forget it, so that only the ledger can object."""
+    LEDGER.write_bytes(contents)
+    Path("out/.last-entry").unlink(missing_ok=True)
+
+
 def start_seal(*batches):
     for batch in batches:
         Path(batch).mkdir()
@@ -55,7 +61,7 @@ for batch_size, seconds in [(0, 0), (2**56 + 1, 0), (1, 2**62), (1, 2**64 - 1)]:
 second_line = intact[LINE_BYTES:]
 for case, tail in enumerate([second_line[:1], second_line[:70], second_line[:-2], bytes(LINE_BYTES)]):
     before = intact[:LINE_BYTES] + tail
-    LEDGER.write_bytes(before)
+    rewrite(before)
     expect_damaged("second", 2)
     assert entries_of(start_seal(f"after-{case}")) == [3]
     assert LEDGER.read_bytes().startswith(before)
@@ -63,7 +69,7 @@ for case, tail in enumerate([second_line[:1], second_line[:70], second_line[:-2]
     expect_damaged("second", 2)
 
 # Nothing is appended once an entry has moved, since the next line's number may be taken already.
-LEDGER.write_bytes(intact)
+rewrite(intact)
 assert entries_of(start_seal("third", "fourth", "fifth", "sixth")) == [3, 4, 5, 6]
 six = LEDGER.read_bytes()
 lines = six.splitlines(keepends=True)
@@ -78,7 +84,7 @@ edits = [
     b"\n" + six,
 ]
 for case, edited in enumerate(edits):
-    LEDGER.write_bytes(edited)
+    rewrite(edited)
     clerk = start_seal(f"edited-{case}")
     errors = clerk.communicate(timeout=60)[1]
     assert clerk.returncode == 2 and "is out of place" in errors, (case, errors)
@@ -96,14 +102,15 @@ for tail in [b"", lines[0][:70]]:
 
 # Damage that moves nothing doesn't stop the sealing, and nor does a line that only lacks its end.
 for case, before in enumerate([six.replace(b"\n", b" "), bytes(len(six)), six[:-1]]):
-    LEDGER.write_bytes(before)
+    rewrite(before)
     assert entries_of(start_seal(f"unmoved-{case}")) == [7]
     assert LEDGER.read_bytes().startswith(before) and verify(f"unmoved-{case}").returncode == 0
 
 # Several clerks append at the same time.
-LEDGER.write_bytes(intact)
+rewrite(intact)
 work = [[f"clerk-{clerk}-{day}" for day in range(15)] for clerk in range(4)]
 clerks = [start_seal(*batches) for batches in work]
 assert sorted(number for clerk in clerks for number in entries_of(clerk)) == list(range(3, 63))
 assert LEDGER.read_bytes().startswith(intact)
 assert all(verify(batch).returncode == 0 for batches in work for batch in batches)
+assert Path("out/.last-entry").read_bytes() == LEDGER.read_bytes()[-LINE_BYTES:]

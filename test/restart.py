@@ -1,6 +1,6 @@
 #!/usr/bin/env python3
 """Kills the ledger library, or cuts or replaces its file, during runs of the built program, $PROGRAM."""
-import fcntl, os, signal, subprocess, sys, time
+import fcntl, itertools, os, signal, subprocess, sys, time
 from contextlib import contextmanager
 from pathlib import Path
 
@@ -232,8 +232,8 @@ def refill(path, count):
     seal_as_another_clerk(path, count)
 
 
-# However the ledger loses this run's entry, and whether or not the library restarts, the run fails
-# and adds nothing.
+# However the ledger loses this run's entry, the run fails and adds nothing. That holds even if the
+# library restarts, or the output folder forgets the entry too.
 losses = {
     "torn": lambda path: path.write_text(path.read_text()[:-1]),
     "cut": lambda path: path.write_text(earlier_line),
@@ -245,8 +245,11 @@ losses = {
     "overtaken": lambda path: refill(path, 2),
 }
 for restarts in [False, True]:
-    for name, lose in losses.items():
-        with run_between_batches(f"{name}-{restarts}", earlier_line) as run:
+    for (name, lose), forgets in itertools.product(losses.items(), [False, True]):
+        with run_between_batches(f"{name}-{restarts}-{forgets}", earlier_line) as run:
+            if forgets:
+                (run.out / ".last-entry").unlink()
+            output = ["mon"] if forgets else [".last-entry", "mon"]
             if restarts:
                 run.kill_idle_library()
             path = Path(run.ledger.name)
@@ -255,7 +258,8 @@ for restarts in [False, True]:
             run.resume()
             errors = run.process.communicate(timeout=30)[1]
             assert run.process.returncode == 2, f"{name}, {restarts=}: the run went on"
-            assert "tue: the ledger failed: " in errors and run.output() == [".last-entry", "mon"], errors
+            assert "tue: the ledger failed: " in errors and run.output() == output, errors
+            assert "entry 2 is missing or changed, so check --ledger or restore the ledger" in errors, errors
             assert (path.read_text() if path.exists() else "") == kept, (name, restarts)
 
     # Another clerk's entry is no loss.
