@@ -20,7 +20,7 @@ None.
 - A batch is refused whole, before it's anchored, if it has no files, has a link or a special file, or has a file that can't be read. So is one where adding .receipt to a name would make it longer than 255 bytes, or the name of one of the batch's folders, and one where a receipt or a folder would have a name that marks an unfinished save, such as .partial-tree-of-scans.
 - A batch is also refused if any file is added, removed, moved or changed, even in its permissions, between the listing of its folder and the reading of its last document. Seal it again once the folder is quiet.
 - An output folder keeps the ledger's line for the newest entry that was sealed into it, in the file .last-entry. That's on disk after the ledger confirms the entry, and before the batch's receipts appear. If it can't be saved, the run fails without them. A batch folder with that name is refused before it's anchored.
-- If .last-entry exists, nothing is anchored unless the ledger has that very line in its place. Later entries are fine. Otherwise the run exits with 2 and leaves the file alone, and the error names the entry and says to check `--ledger` or restore the ledger. A .last-entry that can't be read, isn't a regular file or isn't exactly one intact line stops the run too, with an error that names it. A folder without the file is sealed into unchecked, and gains it.
+- If .last-entry exists, nothing is anchored unless the ledger has that very line in its place. Later entries are fine. Otherwise the run exits with 2, leaves the file alone and begins no new ledger, though a missing `--ledger` folder is still created. The error names the entry and says to check `--ledger` or restore the ledger. A .last-entry that can't be read, isn't a regular file or isn't exactly one intact line stops the run too, with an error that names it. A folder without the file is sealed into unchecked, and gains it.
 - Clerks who share an output folder take turns, from reading .last-entry to replacing it, so it never goes back to an earlier entry. The turn is a lock on the folder, which anyone who can read the folder can hold. A run waits for it with no time limit, and says so after 10 seconds.
 - A batch's receipts go in a new folder with the batch's name. If that exists, the batch is refused, so receipts are never replaced. Two batches therefore can't have one name in one output folder: 2027/02/07 is refused after 2027/01/07, unless it gets another `--out`.
 - The ledger and output folders are created if they're missing. Each new one is private to its owner, as are any new folders above it, and one that exists keeps its permissions. Receipts follow the umask, so it's the output folder that hides them. Neither folder may hold or be inside the other, or a batch.

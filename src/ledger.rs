@@ -38,8 +38,12 @@ pub struct Session {
 }
 
 impl Session {
-    pub fn open(folder: &str) -> Result<Session> {
+    pub fn open(folder: &str, recorded: Option<&Entry>) -> Result<Session> {
         let path = Path::new(folder).join(FILE_NAME);
+        if let Some(entry) = recorded {
+            check_has(&path, entry)?;
+        }
+
         let file = OpenOptions::new().read(true).append(true).create(true).open(&path)?;
         File::open(folder)?.sync_all()?; // The file's name has to survive a power cut too.
         let log = Log { path, file, bytes_read: 0, by_root: HashMap::new() };

@@ -10,8 +10,10 @@ pub data Entry { number: EntryNumber, anchor: Anchor, sealed_at: Moment }
 pub foreign type Session
 
 pub port Ledger {
-  // Creates the ledger if the folder has none.
-  Session.open(folder: grants.Writable) within 60s -> ok(Session) | failed(glue.LibraryError)
+  // Creates the ledger if the folder has none. It fails, and creates nothing, if the ledger doesn't
+  // have `recorded`.
+  Session.open(folder: grants.Writable, recorded: Entry?) within 60s
+    -> ok(Session) | failed(glue.LibraryError)
 
   // Returns the anchor's entry once that's safely on disk. An anchor that's there already keeps the
   // entry that it has, so a call whose answer was lost can be made again. It fails, and adds

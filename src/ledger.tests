@@ -6,7 +6,7 @@ const noon = Moment.from_seconds(1_799_323_200)
 fn anchor(n: u8) -> Anchor { Anchor { root: [n; 32], batch_size: Int(n) + 1 } }
 
 fn new_session() -> Session {
-  :ok(session) = Session.open(grants.writable("ledger")) else panic("it didn't open")
+  :ok(session) = Session.open(grants.writable("ledger"), none) else panic("it didn't open")
   session
 }
 
@@ -79,4 +79,13 @@ test "an entry that couldn't be read back isn't confirmed" {
 
 test "a folder with no ledger isn't taken for an empty one" {
   expect Ledger.find(grants.readable("ledger"), 1) is :failed(_)
+}
+
+test "no ledger is begun for a caller who knows of an entry" {
+  recorded = Entry { number: 1, anchor: anchor(1), sealed_at: noon }
+  expect Session.open(grants.writable("ledger"), recorded) is :failed(_)
+  expect Ledger.find(grants.readable("ledger"), 1) is :failed(_)
+
+  expect new_session().add(1) == recorded
+  expect Session.open(grants.writable("ledger"), recorded) is :ok(_)
 }

@@ -109,7 +109,10 @@ fn seal(batches: [cli.File], options: Seal) -> u8 {
   out = options.out.path()
   make_output_folder(out)
   writable_ledger = grants.writable(ledger_folder)
-  var session = sealing.open_session(writable_ledger) catch e {
+
+  // Each append checks this again. Here it comes before a new ledger is begun or a batch is hashed.
+  recorded = last_entry.load(io.Folder.open_to_read(out))
+  var session = sealing.open_session(writable_ledger, recorded) catch e {
     return report_failure("{options.ledger}: {e}")
   }
 

@@ -214,8 +214,8 @@ test "a ledger that can't be opened stops the run" with scenarios {
 type SlowLedger { opening: Duration = 0s, appending: Duration = 0s, finding: Duration = 0s }
 
 SlowLedger is Ledger {
-  fn open(self, folder: grants.Writable) -> Ledger.open {
-    if tasks.sleep(@opening) is :woke { Ledger.open(folder) } else { :timed_out }
+  fn open(self, folder: grants.Writable, recorded: Entry?) -> Ledger.open {
+    if tasks.sleep(@opening) is :woke { Ledger.open(folder, recorded) } else { :timed_out }
   }
 
   fn append(

@@ -59,10 +59,12 @@ fn Slot.remove(edit self) -> Session? { @session.take() }
 
 // If the library's process dies, the call panics, and the next one starts a new process. This
 // doesn't use `reopen.after_crash`, under which a death during the first call ends the program.
-pub fn open_session(ledger_folder: grants.Writable) -> Session {
+pub fn open_session(ledger_folder: grants.Writable, recorded: Entry?) -> Session {
   with Handover = Slot {} {
     for _ in 0..max_tries {
-      tasks.isolated(() => Handover.put(open_once(ledger_folder))) catch tasks.StopReport(_) {
+      tasks.isolated(
+        () => Handover.put(open_once(ledger_folder, recorded))
+      ) catch tasks.StopReport(_) {
         continue
       }
 
@@ -73,8 +75,8 @@ pub fn open_session(ledger_folder: grants.Writable) -> Session {
   fail SealError.cant_open_ledger("the library stopped {max_tries} times")
 }
 
-fn open_once(ledger_folder: grants.Writable) -> Session {
-  match take Session.open(ledger_folder) {
+fn open_once(ledger_folder: grants.Writable, recorded: Entry?) -> Session {
+  match take Session.open(ledger_folder, recorded) {
     :ok(session) => session
     :failed(error) => fail SealError.cant_open_ledger(error.message)
     :timed_out | :canceled | :malformed =>
@@ -177,7 +179,7 @@ fn confirm(
   recorded: Entry?,
 ) -> Entry {
   for attempt in 0..max_tries {
-    if attempt > 0 { session = open_session(ledger_folder) }
+    if attempt > 0 { session = open_session(ledger_folder, none) }  // The append checks.
     answer = tasks.isolated(() => session.append(anchor, Clock.now(), previous, recorded)) catch _ {
       continue
     }

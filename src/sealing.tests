@@ -19,7 +19,7 @@ with Fs, Disk, FileInfo, FileControl = disk_with_batch(), Process = unix.FakePro
 
 fn seal_day() -> Entry {
   ledger_folder = grants.writable("ledger")
-  var session = open_session(ledger_folder)
+  var session = open_session(ledger_folder, none)
   seal(edit session, ledger_folder, "day", ".", "out", none)
 }
 
@@ -119,7 +119,7 @@ test "a name that no receipt can have is refused before anything is anchored" {
 
 test "a full disk leaves no receipts, and the batch can be sealed again" {
   ledger_folder = grants.writable("ledger")
-  var session = open_session(ledger_folder)
+  var session = open_session(ledger_folder, none)
   Fs.free_bytes = 300  // .last-entry fits, and the receipts don't.
   expect seal(
     edit session,
@@ -144,7 +144,7 @@ test "a name that marks an unfinished save is refused before anything is anchore
   )
   Fs.files["day/{document}"] = []
   ledger_folder = grants.writable("ledger")
-  var session = open_session(ledger_folder)
+  var session = open_session(ledger_folder, none)
   expect seal(edit session, ledger_folder, "day", ".", to, none) fails SealError.reserved_name(_)
   expect Ledger.append never called
 }
@@ -178,7 +178,7 @@ test "whatever the names, a batch that's anchored gets its receipts" {
   )
   Fs.files["day/{document}"] = []
   ledger_folder = grants.writable("ledger")
-  var session = open_session(ledger_folder)
+  var session = open_session(ledger_folder, none)
   _ = seal(edit session, ledger_folder, "day", ".", to, none) catch _ {
     expect Ledger.append never called
 

@@ -17,9 +17,12 @@ class Office:
     def run(self, *arguments):
         return subprocess.run([PROGRAM, *arguments], cwd=self.top, capture_output=True, text=True, timeout=50)
 
+    def write(self, name, text):
+        (self.top / name).parent.mkdir(parents=True, exist_ok=True)
+        (self.top / name).write_text(text)
+
     def seal(self, batch, ledger="ledger", out="issued"):
-        (self.top / batch).mkdir(parents=True, exist_ok=True)
-        (self.top / batch / "deed").write_text(batch)
+        self.write(f"{batch}/deed", batch)
         return self.run("seal", batch, "--ledger", ledger, "--out", out)
 
     def ledger_bytes(self):
@@ -51,13 +54,59 @@ intact = office.ledger.read_bytes()
 office.ledger.write_bytes(backup)
 expect_lost(office.seal("wednesday"), 2)
 assert office.ledger.read_bytes() == backup
+expect_lost(office.seal("tuesday"), 2)  # This matters more than that it has receipts already.
 shutil.rmtree(office.ledger.parent)
 expect_lost(office.seal("wednesday"), 2)
+assert not office.ledger.exists(), "an empty ledger would give every receipt a no"
 office.ledger.write_bytes(intact)
 expect_lost(office.seal("wednesday", ledger="legder"), 2)
 
 expect_sealed(office.seal("wednesday"), 3)
 assert all(office.verifies(batch) for batch in ["monday", "tuesday", "wednesday"])
+assert (office.out / ".last-entry").read_bytes() == office.ledger.read_bytes()[2 * LINE_BYTES :]
+
+# An output folder from an earlier version gains the file.
+(office.out / ".last-entry").unlink()
+expect_sealed(office.seal("thursday"), 4)
+assert (office.out / ".last-entry").read_bytes() == office.ledger.read_bytes()[3 * LINE_BYTES :]
+
+# Reading a named pipe would hang.
+(office.out / ".last-entry").unlink()
+os.mkfifo(office.out / ".last-entry")
+run = office.seal("friday")
+assert run.returncode == 2 and "issued/.last-entry" in run.stderr, run
+assert len(office.ledger_bytes()) == 4 * LINE_BYTES
+
+# The ticket's cases, with the files of an office that had sealed two batches.
+FIRST = "00000000000000000001 00000000000000000001 00000000001799053200 e7249d6ef8d2bbcfa1da8aa4befffefc6190d73f73b1490fd44c0354881fffff 2d1952ad\n"
+SECOND = "00000000000000000002 00000000000000000002 00000000001799139600 3ace5a7c54ccaeb018d593e1068863db37b9e316faddd5e09929bc5fa6db2c2f c5713055\n"
+OTHER_SECOND = "00000000000000000002 00000000000000000002 00000000001799139600 11669b89b5d02218279e4bc1ff7859893b3e68bd80b46d20391f72798e56b970 482e8e22\n"
+THIRD = "00000000000000000003 00000000000000000001 00000000001799226000 7e18b656585a79286a539edefdae4672a05178476343068b1a966ae029372dfb 03d832f2\n"
+LEASE_RECEIPT = '{"entry":2,"batch_size":2,"position":0,"salt":"US8mraPD1jSsPGsSt7M8tQ==","siblings":["RLWEtUSi9SjL+AyfAYQDdbvEoAXnSAqVL9vRMRObukg="],"marks":["c2zqWw=="]}\n'
+YES = "yes: position 0 of 2 in entry 2, sealed at 2027-01-05T09:00:00.000Z\n"
+NO_ENTRY = "no: this ledger has no entry 2\n"
+cases = [
+    # the ledger, .last-entry, the batch, --ledger, what the error names, and the lease's answer
+    (FIRST, SECOND, "wednesday", "ledger", "entry 2", NO_ENTRY),
+    (FIRST + SECOND, SECOND, "wednesday", "legder", "entry 2", YES),
+    (FIRST + OTHER_SECOND + THIRD, SECOND, "wednesday", "ledger", "entry 2", "no: the path stops matching at level 1 (the root)\n"),
+    (FIRST + SECOND.replace("3ace5a7c", "3ace5a70"), SECOND, "wednesday", "ledger", "entry 2", ""),
+    (FIRST + SECOND, SECOND[:60], "wednesday", "ledger", ".last-entry", YES),
+    (FIRST, None, "filed/.last-entry", "ledger", ".last-entry", NO_ENTRY),
+]
+for case, (ledger, recorded, batch, ledger_option, named, answer) in enumerate(cases):
+    office = Office(f"case-{case}")
+    office.write("ledger/anchors.ledger", ledger)
+    office.write("tuesday/lease", "the lease\n")
+    office.write("issued/tuesday/lease.receipt", LEASE_RECEIPT)
+    if recorded:
+        office.write("issued/.last-entry", recorded)
+    output = office.output()
+    run = office.seal(batch, ledger=ledger_option)
+    assert (run.returncode, run.stdout) == (2, "") and named in run.stderr, run
+    assert (office.ledger.read_text(), office.output()) == (ledger, output), case
+    run = office.run("verify", "tuesday/lease", "issued/tuesday/lease.receipt", "--against", "ledger")
+    assert run.stdout == answer, run
 
 
 def line_at(ledger, number):
