@@ -184,6 +184,31 @@ test "after any crash or disk fault, a batch has all of its receipts or none" wi
   })
 }
 
+// The number that R/.last-entry begins with.
+fn recorded_number() -> Int? { read_file("R/.last-entry")?.first_bytes(20).to_int() }
+
+test "after any crash or disk fault, receipts are remembered and sealing goes on" with scenarios {
+  with_two_batches(() => {
+    expect run_command("seal tue --ledger L --out R").exit_code == 0
+    _ = simulate(() => run_command("seal mon --ledger L --out R"))
+    scenarios.power_loss()
+    expect recorded_number() is some(1 | 2)
+    if receipt_count() > 0 { expect recorded_number() == 2 }
+
+    write_file("wed/permit", "granted")
+    expect run_command("seal wed --ledger L --out R").exit_code == 0
+  })
+}
+
+test "clerks who share an output folder leave it with the newest entry" with scenarios {
+  with_two_batches(() => {
+    write_file("wed/permit", "granted")
+    clerks = ["mon", "tue", "wed"].map(batch => start_command("seal {batch} --ledger L --out R"))
+    expect clerks.all(clerk => clerk.wait_for_exit(5m) == 0)
+    expect recorded_number() == 3
+  })
+}
+
 test "of two clerks who seal one batch at once, one succeeds" with scenarios {
   with_two_batches(() => {
     clerks = List.filled_by(2, _ => start_command("seal mon --ledger L --out R"))

@@ -269,3 +269,38 @@ for restarts in [False, True]:
         seal_as_another_clerk(Path(run.ledger.name), 1)
         run.resume()
         run.expect_sealed_once(other_entries=2)
+
+
+def start_colleague(run):
+    """Another clerk's seal, into the same ledger and the same output folder."""
+    command = [PROGRAM, "seal", "wed", "--ledger", run.folder, "--out", run.out]
+    return subprocess.Popen(command, stderr=subprocess.PIPE, text=True)
+
+
+Path("wed").mkdir()
+Path("wed/deed").write_text("wed")
+
+# The ledger keeps this run's entry, but loses one that a colleague has sealed into the folder since.
+with run_between_batches("loses-a-colleagues-entry") as run:
+    path = Path(run.ledger.name)
+    kept = path.read_text()
+    assert start_colleague(run).wait(timeout=30) == 0
+    path.write_text(kept)
+    run.resume()
+    errors = run.process.communicate(timeout=30)[1]
+    assert run.process.returncode == 2 and "entry 2 is missing or changed" in errors, errors
+    assert path.read_text() == kept and run.output() == [".last-entry", "mon", "wed"]
+
+# A colleague waits for a run that has an entry and has yet to record it, until it goes on or dies.
+for ending, entry_count in [(signal.SIGCONT, 3), (signal.SIGKILL, 2)]:
+    with blocked_run(f"overtaken-until-{ending.name}") as run:
+        run.pause_after_first_append()
+        run.ledger.close()
+        colleague = start_colleague(run)
+        time.sleep(1)
+        assert colleague.poll() is None and run.entry_count() == 1
+        run.process.send_signal(ending)
+        assert colleague.wait(timeout=30) == 0
+        run.process.wait(timeout=30)
+        lines = Path(run.ledger.name).read_text().splitlines(True)
+        assert len(lines) == entry_count and (run.out / ".last-entry").read_text() == lines[-1]

@@ -1,6 +1,6 @@
 #!/usr/bin/env python3
 """Watches and breaks a seal's syncs, by running the built program, $PROGRAM, under strace."""
-import os, re, shutil, subprocess, sys
+import itertools, json, os, re, shutil, subprocess, sys
 from pathlib import Path
 
 PROGRAM = os.environ["PROGRAM"]
@@ -73,3 +73,26 @@ run.expect_failure("mon: it's anchored in entry 1, but has no receipts", output=
 run = Run("dies-before-each-sync", KILL)
 run.expect_failure("library stopped 3 times")
 assert run.steps() == ["write entry"] + ["sync entry"] * 3, run.steps()
+
+
+def seal_and_kill(top, call, count):
+    """Kills the program, or its library, at its nth such call. Returns false if it made fewer."""
+    options = ["--ledger", top / "ledger", "--out", top / "out"]
+    strace = ["strace", "-f", "-o", top / "trace", "-e", f"trace={call}", "-e", f"inject={call}:{KILL}:when={count}"]
+    top.mkdir()
+    subprocess.run([*strace, PROGRAM, "seal", *BATCHES, *options], capture_output=True, timeout=50)
+
+    record = top / "out/.last-entry"
+    recorded = int(record.read_text()[:20]) if record.exists() else 0
+    assert all(json.loads(path.read_text())["entry"] <= recorded for path in top.glob("out/*/deed.receipt"))
+    later = subprocess.run([PROGRAM, "seal", "wed", *options], capture_output=True, timeout=50)
+    assert later.returncode == 0, (call, count, later)
+    return "killed by SIGKILL" in (top / "trace").read_text()
+
+
+# Wherever a run is killed, its receipts are remembered, and the next seal goes ahead.
+Path("wed").mkdir()
+Path("wed/deed").write_text("wed")
+for case, call in enumerate(["flock", "write", "pwrite64", "fsync", "/^rename", "mkdirat"]):
+    kills = next(n for n in itertools.count() if not seal_and_kill(Path(f"killed-{case}-{n}"), call, n + 1))
+    assert kills > 0, f"no run made the call {call}"
