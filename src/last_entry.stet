@@ -50,6 +50,12 @@ fn parse(line: [u8]) -> Entry? {
 
 // Returns none only if nothing has the file's name. A link or a special file is a failure.
 pub fn load(out: io.Folder) -> Entry? {
+  claim before io.Folder.read(_, name, _) { name == ".last-entry" }
+  claim if succeeds and result is none { io.Folder.read failed io.Error { reason: :missing, .. } }
+  claim if succeeds and result is some(entry) {
+    any io.Folder.read(_, _, _) returned contents { contents == line_of(entry).bytes }
+  }
+
   line = out.read(file_name, line_bytes) catch e {
     if e.reason is :missing { return none }
     if e.reason is :too_large { fail Damaged { path: out.name_of(file_name) } }

@@ -23,6 +23,11 @@ claim before Batch.receipt(batch, _, number) {
   }
 }
 
+// An output folder only records an entry that's confirmed, so a kill can't leave it ahead of the
+// ledger. And it has no receipts that it hasn't recorded.
+claim before last_entry.save(_, entry) { Ledger.append returned :ok(entry) }
+claim before sealing.save_receipts(_, entry, _) { last_entry.save(_, entry) returned _ }
+
 claim never uses files except [
   files.read,
   io.Folder.lock,
@@ -95,6 +100,8 @@ fn seal(batches: [cli.File], options: Seal) -> u8 {
   claim before sealing.seal(previous: sent) {
     if sent is some(entry) { last sealing.seal returned entry } else { sealing.seal never called }
   }
+
+  claim before sealing.seal(out: folder) { folder == options.out.path() }
 
   check_apart(options.ledger, options.out)
   for batch in batches {

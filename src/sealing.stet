@@ -101,6 +101,19 @@ pub fn seal(
 
   claim before save_receipts(batch, _, _) { documents.read_batch(folder) returned batch.documents }
 
+  // The entry is looked for and recorded in the folder that gets the receipts.
+  claim before last_entry.load(opened) { io.Folder.open_to_edit(out) returned opened }
+  claim before last_entry.save(opened, _) { io.Folder.open_to_edit(out) returned opened }
+
+  // Every append is told what that folder remembers.
+  claim before Ledger.append(recorded: sent) { last last_entry.load returned sent }
+
+  // The folder never goes back, so no receipts in it get a number that it has had before.
+  claim before last_entry.save(_, entry) {
+    last last_entry.load returned recorded
+      and if recorded is some(newest) { entry.number > newest.number }
+  }
+
   // An entry can't be taken back, so first look for what would stop the receipts from being saved.
   to = receipt_folder(out, name)
   if name == last_entry.file_name { fail SealError.named_like_last_entry }
