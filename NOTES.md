@@ -22,6 +22,7 @@ None.
 - An output folder keeps the ledger's line for the newest entry that was sealed into it, in the file .last-entry. That's on disk after the ledger confirms the entry, and before the batch's receipts appear. If it can't be saved, the run fails without them. A batch folder with that name is refused before it's anchored.
 - If .last-entry exists, nothing is anchored unless the ledger has that very line in its place. Later entries are fine. Otherwise the run exits with 2, leaves the file alone and begins no new ledger, though a missing `--ledger` folder is still created. The error names the entry and says to check `--ledger` or restore the ledger. A .last-entry that can't be read, isn't a regular file or isn't exactly one intact line stops the run too, with an error that names it. A folder without the file is sealed into unchecked, and gains it.
 - Clerks who share an output folder take turns, from reading .last-entry to replacing it, so it never goes back to an earlier entry. The turn is a lock on the folder, which anyone who can read the folder can hold. A run waits for it with no time limit, and says so after 10 seconds.
+- Each seal replaces .last-entry with a new file, whose mode follows the umask. So clerks with different logins need a umask that lets the others read it, and a folder that isn't sticky. A run that's killed while saving it may leave a hidden file beside it, ending in .saving~, which does no harm.
 - A batch's receipts go in a new folder with the batch's name. If that exists, the batch is refused, so receipts are never replaced. Two batches therefore can't have one name in one output folder: 2027/02/07 is refused after 2027/01/07, unless it gets another `--out`.
 - The ledger and output folders are created if they're missing. Each new one is private to its owner, as are any new folders above it, and one that exists keeps its permissions. Receipts follow the umask, so it's the output folder that hides them. Neither folder may hold or be inside the other, or a batch.
 - Batches are sealed in the order given, and the run stops at the first that fails.

@@ -6,11 +6,11 @@ import error
 import grants
 import io
 import system
+import ./last_entry
 import ./ledger { Entry, Ledger }
 import ./receipts { Batch }
 import ./sealing
 import ./verifying
-import ./last_entry
 
 // No receipt is written before the ledger confirms its root's entry, and each names that entry.
 claim before sealing.save_receipts(batch, entry, _) {
@@ -101,6 +101,7 @@ fn seal(batches: [cli.File], options: Seal) -> u8 {
     if sent is some(entry) { last sealing.seal returned entry } else { sealing.seal never called }
   }
 
+  // Every batch is checked against, and recorded in, the folder that --out names.
   claim before sealing.seal(out: folder) { folder == options.out.path() }
 
   check_apart(options.ledger, options.out)
