@@ -4,7 +4,7 @@
 None.
 
 ## Rules that must always hold
-1. My receipt, replayed with my document, gives exactly the root that the ledger holds.
+1. My receipt, dated or not, replayed with my document, gives exactly the root that the ledger holds.
 2. I only get a yes if my document and my receipt lead to the root in the ledger entry that the receipt names.
 3. A receipt's position is below the batch size, and its path is as long as the tree is high.
 4. A leaf can never pass as an inner node.
@@ -14,16 +14,20 @@ None.
 8. While my output folder has its .last-entry, no seal into it reuses the number of an entry that was sealed into it.
 9. A run that's killed at any moment never makes a later seal refuse an intact ledger.
 10. The ledger library can write only to the ledger's folder.
+11. A yes that gives a day, or answers `verify --day`, is for the very day that the batch was sealed with. No edit to a receipt gets a yes for another.
 
 ## Other rules
 - A batch is every file in and below its folder, hidden ones included, in order of name. Only contents are sealed, so a document can be renamed, and duplicates can use each other's receipts.
 - A batch is refused whole, before it's anchored, if it has no files, has a link or a special file, or has a file that can't be read. So is one where adding .receipt to a name would make it longer than 255 bytes, or the name of one of the batch's folders, and one where a receipt or a folder would have a name that marks an unfinished save, such as .partial-tree-of-scans.
 - A batch is also refused if any file is added, removed, moved or changed, even in its permissions, between the listing of its folder and the reading of its last document. Seal it again once the folder is quiet.
-- An output folder keeps the ledger's line for the newest entry that was sealed into it, in the file .last-entry. That's on disk after the ledger confirms the entry, and before the batch's receipts appear. If it can't be saved, the run fails without them. A batch folder with that name is refused before it's anchored.
+- An output folder keeps the ledger's line for the newest entry that was sealed into it, in the file .last-entry. That's on disk after the ledger confirms the entry, and before the batch's receipts appear. If it can't be saved, the run fails without them. An undated batch with that name is refused before it's anchored.
 - If .last-entry exists, nothing is anchored unless the ledger has that very line in its place. Later entries are fine. Otherwise the run exits with 2, leaves the file alone and begins no new ledger, though a missing `--ledger` folder is still created. The error names the entry and says to check `--ledger` or restore the ledger. A .last-entry that can't be read, isn't a regular file or isn't exactly one intact line stops the run too, with an error that names it. A folder without the file is sealed into unchecked, and gains it.
 - Clerks who share an output folder take turns, from reading .last-entry to replacing it, so it never goes back to an earlier entry. The turn is a lock on the folder, which anyone who can read the folder can hold. A run waits for it with no time limit, and says so after 10 seconds.
 - Each seal replaces .last-entry with a new file, whose mode follows the umask. So clerks with different logins need a umask that lets the others read it, and a folder that isn't sticky. A run that's killed while saving it may leave a hidden file beside it, ending in .saving~, which does no harm.
-- A batch's receipts go in a new folder with the batch's name. If that exists, the batch is refused, so receipts are never replaced. Two batches therefore can't have one name in one output folder: 2027/02/07 is refused after 2027/01/07, unless it gets another `--out`.
+- A day is a real date from 0000-01-01 on, written exactly YYYY-MM-DD. A batch folder names a day if its real path, with links resolved, ends in YYYY-MM-DD or YYYY/MM/DD, as whole names. No other form does, such as 2026-12/18 or 2026/12/8, and nor does a folder inside a day's, such as 2026-12-18/north.
+- `seal --day DAY` gives every batch that day, and `seal --day folder` gives each the day that it names. The whole run exits with 2, before anything is anchored, if the value is neither, if it's `folder` and a batch names no day, if a batch names another day than the one given, or if a day is later than tomorrow in UTC, by the clerk's clock at the start of the run. Days may come in any order, and entries may share one. Without `--day`, no batch has a day, whatever its folder is called.
+- A batch's receipts go in a new folder in the output folder. For an undated batch, that has the batch's name. For a dated one it's DAY if the batch folder names the day, and otherwise DAY_NAME. If it exists, or DAY_NAME is longer than 255 bytes, the batch is refused before it's anchored, so receipts are never replaced. The run's earlier batches stay sealed.
+- So without `--day`, 2027/02/07 is refused after 2027/01/07, and with it, south/2027-01-07 is refused after north/2027-01-07. The second needs another name or another `--out`.
 - The ledger and output folders are created if they're missing. Each new one is private to its owner, as are any new folders above it, and one that exists keeps its permissions. Receipts follow the umask, so it's the output folder that hides them. Neither folder may hold or be inside the other, or a batch.
 - Batches are sealed in the order given, and the run stops at the first that fails.
 - A run that fails or is killed after anchoring may leave an entry with no receipts, as each try with a full or read-only output folder does. If the batch has no receipt folder, seal it again for a new entry. If it has one, keep it: a folder appears only whole, even from a run that then fails, and may be another clerk's or another batch's. Lost receipts can't be made again, since the salts are kept nowhere else.
@@ -33,9 +37,11 @@ None.
 - If an intact entry isn't on its own line, as when earlier lines or bytes have been deleted or added, nothing is sealed until the file is restored. Verifying an entry that has moved is a failure, and not a no.
 - An append fails if the ledger no longer has the entry of the run's previous batch, even if the library has restarted since. It also fails if the file has been replaced or has shrunk since the library opened it. Restore the file before sealing again.
 - Otherwise, lines that someone cuts from the ledger aren't noticed if no intact entry follows them and the output folder doesn't remember one of them. Their numbers would be used again, and published copies are the defense against that.
-- The ledger isn't signed or chained, so whoever can write the file can change an entry's date or root, and verify believes it. A verifier takes the root from a copy of the ledger that they trust, and never from the receipt.
+- The ledger isn't signed or chained, so whoever can write the file can change an entry's time or root, and verify believes it. A verifier takes the root from a copy of the ledger that they trust, and never from the receipt.
 - Each leaf has a random salt, which is only in its own receipt. So the same documents get a new root each time they're sealed.
 - A receipt's marks only locate a mismatch. A yes always needs the whole root.
+- A receipt whose day was changed, added or removed stops matching at the top level, as with a wrong root. In a batch of one, that's level 0. One whose `day` is anything but a day's text, even null, is malformed.
+- `verify --day DAY` exits with 2 if DAY isn't a day. It turns a yes into a no unless the batch was sealed with that day, and changes no other answer or failure. The sealing time never stands in for a day.
 - A document that's verified has to be a regular file, and not a pipe.
 - A receipt that's malformed gets a no, and so does one with a damaged mark, even if its siblings lead to the root.
-- An entry's time is when it was sealed, by the clerk's clock, in UTC and whole seconds. A clock that's before 1970 or after 9999 fails the run. It isn't checked against earlier entries, so an entry can be dated before the one above it. The batch folder's name isn't in the ledger.
+- An entry's time is when it was sealed, by the clerk's clock, in UTC and whole seconds. A clock that's before 1970 or after 9999 fails the run. It isn't checked against earlier entries, so it can be before that of the entry above. The batch folder's name isn't in the ledger, and its day is there only as part of the root.
