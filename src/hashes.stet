@@ -1,5 +1,6 @@
 // The hashes that a tree is made of. Changing any of them would void every receipt ever issued.
 import sha256 { sha256, sha256_of }
+import time { Date }
 
 pub type Hash = [u8; 32]
 
@@ -8,6 +9,7 @@ pub type Salt = [u8; 16]
 
 const leaf_prefix: u8 = 0
 const inner_prefix: u8 = 1
+const dated_prefix: u8 = 2
 
 // The sibling of the last node in a level of odd size. Nothing is known to hash to it. Pairing that
 // node with itself instead would give it a second position in the tree.
@@ -27,6 +29,9 @@ pub fn inner(left: Hash, right: Hash) -> Hash {
 
   sha256(concat([[inner_prefix], left, right]))
 }
+
+// The root of a batch that has a day. `top` is the highest node of its tree.
+pub fn dated(day: Date, top: Hash) -> Hash { sha256(concat([[dated_prefix], "{day}", top])) }
 
 // So passing a leaf as an inner node would take a collision in SHA-256.
 pub proof fn leaf_and_inner_inputs_differ(salt: Salt, document: Hash, left: Hash, right: Hash) {

@@ -1,5 +1,6 @@
 // Issues the receipts of a batch, and checks one against what the ledger holds.
 import json { Json }
+import time { Date }
 import ./hashes { Hash, Salt }
 import ./tree { Tree, halvings, node_above }
 
@@ -8,6 +9,11 @@ pub type EntryNumber = Int where it >= 1
 
 // All that the ledger learns about a batch's documents.
 pub data Anchor { root: Hash, batch_size: BatchSize }
+
+// What the ledger holds for a tree whose highest node is `top`.
+fn root_of(top: Hash, day: Date?) -> Hash {
+  if day is some(sealed) { hashes.dated(sealed, top) } else { top }
+}
 
 // The start of a node's hash. It's too short to prove anything, and only locates a mismatch.
 type Mark = [u8; 4]
@@ -24,12 +30,16 @@ pub type Receipt {
   pub readonly position: Size,
   salt: Salt,
   siblings: List<Hash>,
-  marks: List<Mark>,  // of the document's own node, at each level below the root
+  marks: List<Mark>,  // of the document's own node, at each level below the top
+  pub readonly day: Date? = none,
 }
   claim @position < @batch_size
   claim @siblings.size == tree.height(@batch_size) and @marks.size == @siblings.size
 
-pub Receipt is Json { is_saved = true }
+pub Receipt is Json {
+  is_saved = true
+  null_is_none = false
+}
 
 pub fn Receipt.encode(self) -> Text {
   // It reads back as the same receipt.
@@ -46,7 +56,8 @@ pub spec fn Receipt.node_at(self, document: Hash, level: Int) -> Hash {
 }
 
 pub spec fn Receipt.replays_to(self, document: Hash, root: Hash) -> Bool {
-  @node_at(document, @siblings.size) == root
+  top = @node_at(document, @siblings.size)
+  root == if @day is some(day) { hashes.dated(day, top) } else { top }
 }
 
 pub spec fn Receipt.matches_at(self, document: Hash, root: Hash, level: Int) -> Bool {
@@ -96,31 +107,33 @@ pub fn Receipt.check(self, document: Hash, anchor: Anchor) -> Verdict {
   }
 
   top = @siblings.size
-  if nodes[top] == anchor.root { :yes } else { :mismatch(top) }
+  if root_of(nodes[top], @day) == anchor.root { :yes } else { :mismatch(top) }
 }
 
 // `hash` is the SHA-256 of the file's contents. The name isn't sealed.
 pub data Document { name: Text, hash: Hash, salt: Salt }
 
-pub type Batch { pub readonly documents: List<Document>, tree: Tree }
+pub type Batch { pub readonly documents: List<Document>, pub readonly day: Date?, tree: Tree }
   claim @tree.leaves().size == @documents.size
   claim every i, document in @documents {
     @tree.leaves()[i] == hashes.leaf(document.salt, document.hash)
   }
 
-pub fn Batch.new(take documents: List<Document>) -> Batch {
+pub fn Batch.new(take documents: List<Document>, day: Date?) -> Batch {
   require documents.size > 0
-  claim result.documents == old documents
+  claim result.documents == old documents and result.day == day
 
   leaves = documents.map(document => hashes.leaf(document.salt, document.hash))
-  Batch { documents, tree: Tree(leaves) }
+  Batch { documents, day, tree: Tree(leaves) }
 }
 
-pub fn Batch.anchor(self) -> Anchor { Anchor { root: @tree.root(), batch_size: @documents.size } }
+pub fn Batch.anchor(self) -> Anchor {
+  Anchor { root: root_of(@tree.root(), @day), batch_size: @documents.size }
+}
 
 pub fn Batch.receipt(self, position: Size, entry: EntryNumber) -> Receipt {
   require position < @documents.size
-  claim result.entry == entry and result.position == position
+  claim result.entry == entry and result.position == position and result.day == @day
   claim result.batch_size == @documents.size and @anchor().batch_size == @documents.size
   claim result.replays_to(@documents[position].hash, @anchor().root)
   claim result.check(@documents[position].hash, @anchor()) == :yes
@@ -134,12 +147,13 @@ pub fn Batch.receipt(self, position: Size, entry: EntryNumber) -> Receipt {
     salt: @documents[position].salt,
     marks: nodes[..siblings.size].map(mark_of),
     siblings,
+    day: @day,
   }
 }
 
 // The other documents' names, hashes and salts reach a receipt only through their salted leaves.
 pub proof fn receipt_hides_others(first: Batch, second: Batch, position: Size, entry: EntryNumber) {
-  require first.tree == second.tree, position < first.documents.size
+  require first.tree == second.tree, first.day == second.day, position < first.documents.size
   require first.documents[position].salt == second.documents[position].salt
   claim first.receipt(position, entry) == second.receipt(position, entry)
 }

@@ -1,11 +1,15 @@
 import sha256 { sha256 }
 
-fn batch_of(contents: [Text]) -> Batch {
-  Batch(List.filled_by(contents.size, i => Document {
+const friday = Date { year: 2026, month: 12, day: 18 }
+
+fn batch_of(contents: [Text], day: Date? = none) -> Batch {
+  documents = List.filled_by(contents.size, i => Document {
     name: "{i}",
     hash: sha256(contents[i]),
     salt: [u8(i); 16],
-  }))
+  })
+
+  Batch(documents, day)
 }
 
 // It has an odd size, an empty document and a duplicate. Its tree has three levels above the
@@ -13,7 +17,7 @@ fn batch_of(contents: [Text]) -> Batch {
 fn five() -> Batch { batch_of(["deed", "", "will", "deed", "lease"]) }
 
 test "a receipt fits its own document, and no other" {
-  batch = batch_of(List.filled_by(each(1..=33), i => "document {i}"))
+  batch = batch_of(List.filled_by(each(1..=33), i => "document {i}"), each(none, friday))
   for position in 0..batch.documents.size {
     receipt = json.decode_strict<Receipt>(batch.receipt(position, 7).encode())
     for other, document in batch.documents {
@@ -66,6 +70,7 @@ test "the longest receipt fits in the 4,096 bytes that verify claims to read" {
     salt: [255; 16],
     siblings: List.filled(56, [255; 32]),
     marks: List.filled(56, [255; 4]),
+    day: friday,
   }
 
   expect json.decode_strict<Receipt>(receipt.encode()) == receipt
@@ -84,5 +89,43 @@ test "a receipt whose shape is wrong can't be read" {
     (`"marks":[`, `"marks":["AAAAAA==",`),
   )
   text = five().receipt(0, 1).encode().replace(before, after)
+  expect json.decode_strict<Receipt>(text) fails json.Error { .. }
+}
+
+test "a day adds one field to a receipt, and changes nothing else in it" (day: Date) {
+  contents: List<Text> = ["deed", "", "will"]
+  position = each(0..3)
+  undated = batch_of(contents).receipt(position, 1).encode()
+  expect not undated.contains(`"day"`)
+  expect batch_of(contents, day).receipt(position, 1).encode()
+    == undated.replace("}", ",\"day\":\"{day}\"}")
+}
+
+test "a day that's changed, added or removed shows at the top" (sealed: Date?, shown: Date?) {
+  (size, top) = each((1, 0), (2, 1), (5, 3))
+  batch = batch_of(List.filled(size, "deed"), sealed)
+  receipt = Receipt { ..batch.receipt(size - 1, 1), day: shown }
+  expect receipt.check(sha256("deed"), batch.anchor())
+    == if shown == sealed { :yes } else { :mismatch(top) }
+}
+
+test "a receipt whose day isn't one can't be read" {
+  value = each(
+    `"2026-02-29"`,
+    `"2026-13-01"`,
+    `"2026-12-8"`,
+    `"2026/12/18"`,
+    `"20261218"`,
+    `"+2026-12-18"`,
+    `" 2026-12-18"`,
+    `"2026-12-18\n"`,
+    `"2026-12-18T00:00:00Z"`,
+    `"folder"`,
+    `""`,
+    `20805`,
+    `null`,
+    `"2026-12-18","day":"2026-12-21"`,
+  )
+  text = batch_of(["deed"], friday).receipt(0, 1).encode().replace(`"2026-12-18"`, value)
   expect json.decode_strict<Receipt>(text) fails json.Error { .. }
 }

@@ -119,7 +119,7 @@ pub fn seal(
   if name == last_entry.file_name { fail SealError.named_like_last_entry }
   if io.stat_no_follow(to) is not none { fail SealError.has_receipts("{to}") }
   if is_reserved(name) { fail SealError.reserved_name(name) }
-  batch = Batch(documents.read_batch(folder))
+  batch = Batch(documents.read_batch(folder), none)
   check_receipt_names(batch.documents.map(document => document.name[..]))
 
   entry = confirm_and_record(edit session, ledger_folder, batch.anchor(), previous, out)
