@@ -1,11 +1,12 @@
 // receipts seal BATCH... --ledger FOLDER --out FOLDER
-// receipts verify DOCUMENT RECEIPT --against FOLDER
+// receipts verify DOCUMENT RECEIPT --against FOLDER [--day DAY]
 import cli
 import codec
 import error
 import grants
 import io
 import system
+import time { Date }
 import ./last_entry
 import ./ledger { Entry, Ledger }
 import ./receipts { Batch }
@@ -55,10 +56,11 @@ data Seal {
 // Folders are granted by their option's name, so one named --ledger would be writable here too.
 data Verify {
   against: cli.File,  // the ledger's folder, or a copy that you trust
+  day: Date?,         // only say yes if the batch was sealed with this day, given as YYYY-MM-DD
 }
 
 Command is cli.Cli
-Verify is cli.Cli { against as "--against FOLDER" }
+Verify is cli.Cli { against as "--against FOLDER", day as "--day DAY" }
 Seal is cli.Cli { ledger as "--ledger FOLDER", out as "--out FOLDER" }
 
 const exit_no: u8 = 1
@@ -140,19 +142,19 @@ fn seal(batches: [cli.File], options: Seal) -> u8 {
 }
 
 fn verify(document: cli.File, receipt: cli.File, options: Verify) -> u8 {
-  claim before verifying.verify(document_path, receipt_path, _) {
-    document_path == document.path() and receipt_path == receipt.path()
+  claim before verifying.verify(document_path, receipt_path, _, day) {
+    document_path == document.path() and receipt_path == receipt.path() and day == options.day
   }
 
   claim if succeeds {
-    any verifying.verify(_, _, _) returned answer {
+    any verifying.verify(_, _, _, _) returned answer {
       io.printed() == "{answer.line()}\n".bytes
         and result == if answer is :checked(_, _, :yes) { 0 } else { 1 }
     }
   }
 
-  answer =
-    verifying.verify(document.path(), receipt.path(), grants.readable(options.against.path()))
+  ledger_folder = grants.readable(options.against.path())
+  answer = verifying.verify(document.path(), receipt.path(), ledger_folder, options.day)
   io.write_stdout("{answer.line()}\n")
   if answer.is_yes() { 0 } else { exit_no }
 }

@@ -154,6 +154,7 @@ test "a file that can't be read is a failure, and not a no" with scenarios {
     missing = failure(`"x": no such file or folder`)
     expect run_command("verify x R/mon/will.receipt --against L") == missing
     expect run_command("verify mon/will x --against L") == missing
+    expect run_command("verify x R/mon/will.receipt --against L --day 2026-12-18") == missing
   })
 }
 

@@ -4,6 +4,7 @@ import io
 import json
 import system
 import tasks
+import time { Date }
 import ./documents
 import ./ledger { Entry, Ledger }
 import ./receipts { EntryNumber, Receipt, Verdict }
@@ -11,6 +12,7 @@ import ./tree
 
 pub type Answer =
   | checked(Receipt, Entry, Verdict)
+  | other_day(Receipt, Entry, asked: Date)  // would be a yes, if no day had been asked about
   | no_such_entry(number: Int)
   | not_a_receipt(reason: Text)
 
@@ -27,7 +29,12 @@ spec fn was_given(receipt: Receipt) -> Bool {
   any io.read(_, _) returned text { json.decode_strict<Receipt>(text, _, _) returned receipt }
 }
 
-pub fn verify(document: Path, receipt_file: Path, ledger_folder: grants.Readable) -> Answer {
+pub fn verify(
+  document: Path,
+  receipt_file: Path,
+  ledger_folder: grants.Readable,
+  day: Date?,
+) -> Answer {
   // It reads only the document, the receipt and the ledger that it was given, and each only once.
   claim before documents.hash_file(path) { path == document and documents.hash_file never called }
   claim before io.read(path, _) { path == receipt_file and io.read never called }
@@ -72,6 +79,10 @@ pub fn verify(document: Path, receipt_file: Path, ledger_folder: grants.Readable
   receipt = json.decode_strict<Receipt>(text) catch e { return :not_a_receipt("{e}") }
   entry = find_entry(ledger_folder, receipt.entry) else return :no_such_entry(receipt.entry)
   verdict = receipt.check(hash, entry.anchor)
+  if verdict is :yes and day is some(asked) and receipt.day != asked {
+    return :other_day(receipt, entry, asked)
+  }
+
   :checked(receipt, entry, verdict)
 }
 
@@ -95,14 +106,22 @@ pub fn Answer.is_yes(self) -> Bool { self is :checked(_, _, :yes) }
 pub fn Answer.line(self) -> Text {
   claim result.starts_with("yes") == @is_yes()
 
-  // The day is what a holder has to show.
+  // A batch's day is only the clerk's word, so a verifier is always told this too.
   claim if self is :checked(_, entry, :yes) { result.ends_with(", sealed at {entry.sealed_at}") }
 
   match self {
-    :checked(receipt, entry, :yes) => "yes: position {receipt.position} of {receipt.batch_size} in entry {entry.number}, sealed at {entry.sealed_at}"
+    :checked(receipt, entry, :yes) => {
+      dated = if receipt.day is some(day) { ", day {day}" } else { "" }
+      "yes: position {receipt.position} of {receipt.batch_size} in entry {entry.number}{dated}, sealed at {entry.sealed_at}"
+    }
     :checked(receipt, _, :mismatch(level)) =>
       "no: the path stops matching at level {level} {describe_level(level, receipt)}"
     :checked(receipt, entry, :other_batch_size) => "no: the receipt is for a batch of {receipt.batch_size}, but entry {entry.number} has {entry.anchor.batch_size}"
+    :other_day(receipt, entry, asked) => if receipt.day is some(day) {
+      "no: entry {entry.number} is for {day}, not {asked}"
+    } else {
+      "no: entry {entry.number} was sealed without a day"
+    }
     :no_such_entry(number) => "no: this ledger has no entry {number}"
     :not_a_receipt(reason) => "no: that isn't a valid receipt: {reason}"
   }

@@ -1,0 +1,73 @@
+#!/usr/bin/env python3
+"""Runs the built program, $PROGRAM, on batches that have a day."""
+import os, subprocess
+from pathlib import Path
+
+PROGRAM = os.environ["PROGRAM"]
+
+
+def write(path, text):
+    Path(path).parent.mkdir(parents=True, exist_ok=True)
+    Path(path).write_text(text)
+
+
+def run(*args):
+    return subprocess.run([PROGRAM, *args], capture_output=True, text=True, timeout=60)
+
+
+# The owner made this ledger and these receipts. Entry 1 has no day, and was sealed on 2026-12-17.
+LEDGER = """\
+00000000000000000001 00000000000000000002 00000000001797526800 47c3231aa515d4e8de9f905d4a4b0cec124969cf846afb04e5bddd353fd7ba2d 3bc39afd
+00000000000000000002 00000000000000000003 00000000001797843600 2488c321c858c280f4bf1210e419045da0d93e5a50215e54f1d8ad94d702aa2f 00350e63
+00000000000000000003 00000000000000000001 00000000001797933600 80aa9db3e5dcd39ec4b06dd93646e3e091c39381e61183fc2f5f20b5f8e2fcbe 065aed02
+"""
+DEED = '{"entry":1,"batch_size":2,"position":0,"salt":"ThGV3wIN5Z4NZaM6QnnxGA==","siblings":["8s9wXdUBhfPmyY+nkNw3wo82XQLBUDalUTZZs+3RINw="],"marks":["wAl6Gw=="]}\n'
+WILL = '{"entry":2,"batch_size":3,"position":2,"salt":"SBTZIJOsig9KIWOrh97lCQ==","siblings":["AAAAAAAAAAAAAAAAAAAAAAAAAAAAAAAAAAAAAAAAAAA=","Lwl+BnL/8Vlen1JdxyVLp793ttcNWFoD+NY9AxPgnpE="],"marks":["xWPhRw==","WRJyHw=="],"day":"2026-12-18"}\n'
+EMPTY = '{"entry":3,"batch_size":1,"position":0,"salt":"EixZcIO9Q4t/bXKvddAllA==","siblings":[],"marks":[],"day":"1968-02-29"}\n'
+write("ledger/anchors.ledger", LEDGER)
+
+
+def verify(document, receipt, day=None):
+    write("document", document)
+    write("document.receipt", receipt)
+    asked = [] if day is None else ["--day", day]
+    done = run("verify", "document", "document.receipt", "--against", "ledger", *asked)
+    return done.returncode, done.stdout
+
+
+def yes(text):
+    return 0, f"yes: {text}\n"
+
+
+def no(text):
+    return 1, f"no: {text}\n"
+
+
+friday = yes("position 2 of 3 in entry 2, day 2026-12-18, sealed at 2026-12-21T09:00:00.000Z")
+assert verify("the will\n", WILL) == friday
+assert verify("the will\n", WILL, "2026-12-18") == friday
+assert verify("", EMPTY, "1968-02-29") == yes("position 0 of 1 in entry 3, day 1968-02-29, sealed at 2026-12-22T10:00:00.000Z")
+assert verify("an old deed\n", DEED) == yes("position 0 of 2 in entry 1, sealed at 2026-12-17T17:00:00.000Z")
+
+# The sealing time never stands in for a day.
+assert verify("the will\n", WILL, "2026-12-21") == no("entry 2 is for 2026-12-18, not 2026-12-21")
+assert verify("an old deed\n", DEED, "2026-12-17") == no("entry 1 was sealed without a day")
+
+# Every other no stands, whichever day is asked about.
+for day in None, "2026-12-17", "2026-12-18":
+    changed = WILL.replace("2026-12-18", "2026-12-17")
+    removed = WILL.replace(',"day":"2026-12-18"', "")
+    added = DEED.replace("}", ',"day":"2026-12-17"}')
+    assert verify("the will\n", changed, day) == no("the path stops matching at level 2 (the root)")
+    assert verify("the will\n", removed, day) == no("the path stops matching at level 2 (the root)")
+    assert verify("an old deed\n", added, day) == no("the path stops matching at level 1 (the root)")
+    assert verify("a forgery\n", WILL, day) == no("the path stops matching at level 0 (the document)")
+    assert verify("the will\n", WILL.replace('"entry":2', '"entry":4'), day) == no("this ledger has no entry 4")
+    assert verify("the will\n", WILL.replace('"entry":2', '"entry":1'), day) == no("the receipt is for a batch of 3, but entry 1 has 2")
+
+    code, answer = verify("the will\n", WILL.replace("2026-12-18", "2026-02-29"), day)
+    assert code == 1 and answer.startswith("no: that isn't a valid receipt: "), answer
+
+NOT_DAYS = ["", "2026-02-29", "2026-12-8", "2026/12/18", "20261218", " 2026-12-18", "2026-12-18\n", "2026-12-18T00:00:00Z", "20805", "Folder"]
+for day in NOT_DAYS + ["folder"]:
+    assert verify("the will\n", WILL, day) == (2, ""), day
