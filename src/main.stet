@@ -1,4 +1,4 @@
-// receipts seal BATCH... --ledger FOLDER --out FOLDER
+// receipts seal BATCH... --ledger FOLDER --out FOLDER [--day DAY]
 // receipts verify DOCUMENT RECEIPT --against FOLDER [--day DAY]
 import cli
 import codec
@@ -7,6 +7,7 @@ import grants
 import io
 import system
 import time { Date }
+import ./days
 import ./last_entry
 import ./ledger { Entry, Ledger }
 import ./receipts { Batch }
@@ -50,7 +51,8 @@ type Batches = List<cli.File> where it.size > 0
 
 data Seal {
   ledger: cli.File,  // the ledger's folder, which is created if it's missing
-  out: cli.File,     // gets a folder of receipts for each batch, with the batch's name
+  out: cli.File,     // gets a folder of receipts for each batch, named for the batch or its day
+  day: Date?,        // the day to seal each batch with, as YYYY-MM-DD
 }
 
 // Folders are granted by their option's name, so one named --ledger would be writable here too.
@@ -61,7 +63,10 @@ data Verify {
 
 Command is cli.Cli
 Verify is cli.Cli { against as "--against FOLDER", day as "--day DAY" }
-Seal is cli.Cli { ledger as "--ledger FOLDER", out as "--out FOLDER" }
+
+Seal is cli.Cli {
+  ledger as "--ledger FOLDER", out as "--out FOLDER", day as "--day DAY"
+}
 
 const exit_no: u8 = 1
 const exit_failed: u8 = 2
@@ -80,9 +85,11 @@ fn check_apart(first: cli.File, second: cli.File) {
   }
 }
 
-fn folder_name(folder: Path) -> Text {
-  (_, some(name)) = io.real_path(folder).cut_last('/') else panic("a real path is absolute")
-  name
+// Returns the batch's day, and the name for its folder of receipts.
+fn day_and_name(folder: Path, given: Date?, today: Date) -> (Date?, Text) {
+  real_path = io.real_path(folder)
+  day = days.of_batch(real_path, given, today)
+  (day, days.receipt_folder_name(real_path, day))
 }
 
 // A new one is private. `make_private_folders` would warn of one that exists and is shared, or
@@ -106,11 +113,15 @@ fn seal(batches: [cli.File], options: Seal) -> u8 {
   // Every batch is checked against, and recorded in, the folder that --out names.
   claim before sealing.seal(out: folder) { folder == options.out.path() }
 
+  today = time.date(Clock.now())
   check_apart(options.ledger, options.out)
   for batch in batches {
     _ = io.Folder.open_to_read(batch.path())  // A mistyped name fails before anything is anchored.
     check_apart(batch, options.ledger)
     check_apart(batch, options.out)
+    _ = day_and_name(batch.path(), options.day, today) catch days.DayError(e) {
+      return report_failure("{batch}: {e}")
+    }
   }
 
   ledger_folder = options.ledger.path()
@@ -128,14 +139,24 @@ fn seal(batches: [cli.File], options: Seal) -> u8 {
 
   var previous: Entry? = none
   for batch in batches {
-    name = folder_name(batch.path())
-    entry = sealing.seal(edit session, writable_ledger, batch.path(), out, name, previous) catch e {
+    (day, name) = day_and_name(batch.path(), options.day, today)
+    entry = sealing.seal(
+      edit session,
+      writable_ledger,
+      batch.path(),
+      day,
+      out,
+      name,
+      previous,
+    ) catch e {
       return report_failure("{batch}: {e}")
     }
 
     previous = entry
     count = entry.anchor.batch_size.with_noun("document", "documents")
-    io.write_stdout("{batch}: {count}, entry {entry.number}, root {codec.hex(entry.anchor.root)}\n")
+    dated = if day is some(sealed) { ", day {sealed}" } else { "" }
+    root = codec.hex(entry.anchor.root)
+    io.write_stdout("{batch}: {count}{dated}, entry {entry.number}, root {root}\n")
   }
 
   0

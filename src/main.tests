@@ -158,6 +158,86 @@ test "a file that can't be read is a failure, and not a no" with scenarios {
   })
 }
 
+// Sets the clock, and files one document in each folder.
+fn with_folders_at(now: Str, folders: [Str], scene: fn()) {
+  scenarios.run(main, autostart: false, () => {
+    moment = time.parse(now) else panic("it's a valid time")
+    scenarios.move_clock(moment - Clock.now() + 1ms)  // It rounds down to a millisecond.
+    for folder in folders { write_file("{folder}/deed", "filed in {folder}") }
+    scene()
+  })
+}
+
+const monday_morning = "2026-12-21T09:00:00Z"
+
+test "Friday's filings, sealed on Monday, say Friday" with scenarios {
+  (folder, issued) = each(
+    ("filed/2026/12/18", "2026-12-18"),
+    ("filed/2026-12-18", "2026-12-18"),
+    ("north", "2026-12-18_north"),
+    (".last-entry", "2026-12-18_.last-entry"),
+  )
+  with_folders_at(monday_morning, [folder], () => {
+    run = run_command("seal {folder} --ledger L --out R --day 2026-12-18")
+    expect sealed_lines(run) == ["{folder}: 1 document, day 2026-12-18, entry 1"]
+
+    command = "verify {folder}/deed R/{issued}/deed.receipt --against L"
+    yes = "yes: position 0 of 1 in entry 1, day 2026-12-18, sealed at 2026-12-21T09:00:00.000Z\n"
+    expect run_command(command) == CommandResult { stdout: yes }
+    expect run_command("{command} --day 2026-12-18") == CommandResult { stdout: yes }
+    expect run_command("{command} --day 2026-12-21")
+      == no("entry 1 is for 2026-12-18, not 2026-12-21")
+  })
+}
+
+test "without --day, a folder's name gives it no day" with scenarios {
+  with_folders_at(monday_morning, ["2026/12/21", "9999-12-31"], () => {
+    expect sealed_lines(run_command("seal 2026/12/21 9999-12-31 --ledger L --out R"))
+      == ["2026/12/21: 1 document, entry 1", "9999-12-31: 1 document, entry 2"]
+    expect run_command("verify 2026/12/21/deed R/21/deed.receipt --against L --day 2026-12-21")
+      == no("entry 1 was sealed without a day")
+  })
+}
+
+test "a batch that names another day stops the whole run" with scenarios {
+  with_folders_at(monday_morning, ["north", "filed/2026/12/18"], () => {
+    expect run_command("seal north filed/2026/12/18 --ledger L --out R --day 2026-12-21")
+      == failure("filed/2026/12/18: the folder names the day 2026-12-18, but --day is 2026-12-21")
+    expect Ledger.open never called
+  })
+}
+
+test "tomorrow in UTC is the latest day, at any hour" with scenarios {
+  with_folders_at(each("2026-12-31T00:00:00Z", "2026-12-31T23:59:59Z"), ["north"], () => {
+    expect run_command("seal north --ledger L --out R --day 2027-01-02")
+      == failure("north: the day 2027-01-02 is later than tomorrow in UTC")
+    expect Ledger.open never called
+    expect run_command("seal north --ledger L --out R --day 2027-01-01").exit_code == 0
+  })
+}
+
+test "a dated batch whose receipt folder exists is refused before it's anchored" with scenarios {
+  (first, second, issued) =
+    each(("a/2026-12-18", "b/2026/12/18", "2026-12-18"), ("a/north", "b/north", "2026-12-18_north"))
+  with_folders_at(monday_morning, [first, second], () => {
+    run = run_command("seal {first} {second} --ledger L --out R --day 2026-12-18")
+    expect run.exit_code == 2 and Ledger.append.calls.size == 1
+    expect run.stderr
+      == failure("{second}: \"R/{issued}\" already exists, and receipts are never replaced").stderr
+  })
+}
+
+test "a name has to fit in 255 bytes with its day" with scenarios {
+  fits = each("x".repeat(244), "é".repeat(122))
+  with_folders_at(monday_morning, [fits, "{fits}x"], () => {
+    expect run_command("seal {fits}x --ledger L --out R --day 2026-12-18")
+      == failure("{fits}x: rename the batch: with its day in front, its name is too long")
+    expect Ledger.append never called
+    expect run_command("seal {fits} --ledger L --out R --day 2026-12-18").exit_code == 0
+    expect read_file("R/2026-12-18_{fits}/deed.receipt") is not none
+  })
+}
+
 const monday: List<Text> = ["mon/deed", "mon/empty", "mon/will"]
 
 fn receipt_count() -> Int {

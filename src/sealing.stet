@@ -4,6 +4,7 @@ import grants
 import io
 import system
 import tasks
+import time { Date }
 import ./documents
 import ./last_entry
 import ./ledger { Entry, Ledger, Session }
@@ -19,6 +20,7 @@ const max_tries = 3
 
 pub type SealError =
   | has_receipts(folder: Text)
+  | long_folder_name
   | no_receipt_name(document: Text)
   | reserved_name(name: Text)
   | named_like_last_entry
@@ -35,6 +37,7 @@ pub SealError is Shown {
   fn text(self) -> LogLine {
     match self {
       :has_receipts(folder) => "{folder} already exists, and receipts are never replaced"
+      :long_folder_name => "rename the batch: with its day in front, its name is too long"
       :no_receipt_name(document) => "rename {document}: its receipt's name is too long or is taken"
       :reserved_name(name) => "rename the part of {name} that looks like an unfinished save"
       :named_like_last_entry => "rename the batch: the output folder needs the name .last-entry"
@@ -90,6 +93,7 @@ pub fn seal(
   edit session: Session,
   ledger_folder: grants.Writable,
   folder: Path,
+  day: Date?,
   out: Path,
   name: Str,
   previous: Entry?,
@@ -117,9 +121,10 @@ pub fn seal(
   // An entry can't be taken back, so first look for what would stop the receipts from being saved.
   to = receipt_folder(out, name)
   if name == last_entry.file_name { fail SealError.named_like_last_entry }
+  if day is not none and is_too_long(name) { fail SealError.long_folder_name }
   if io.stat_no_follow(to) is not none { fail SealError.has_receipts("{to}") }
   if is_reserved(name) { fail SealError.reserved_name(name) }
-  batch = Batch(documents.read_batch(folder), none)
+  batch = Batch(documents.read_batch(folder), day)
   check_receipt_names(batch.documents.map(document => document.name[..]))
 
   entry = confirm_and_record(edit session, ledger_folder, batch.anchor(), previous, out)
@@ -133,6 +138,8 @@ pub fn seal(
 fn receipt_folder(out: Path, name: Str) -> Path { "{out}/{name}" }
 
 fn last_name(path: Str) -> Str { path.cut_last('/').1 else path }
+
+fn is_too_long(name: Str) -> Bool { system.raw_name_bytes(name).size > max_file_name_bytes }
 
 // A tree that's being saved can't have such a name, or hold one.
 fn is_reserved(name: Str) -> Bool { file_trees.is_unfinished(system.raw_name_bytes(name)) }
@@ -151,8 +158,7 @@ fn check_receipt_names(names: [Str]) {
   for name in names {
     receipt = name + receipt_suffix
     if receipt.split('/').any(is_reserved) { fail SealError.reserved_name(name) }
-    if system.raw_name_bytes(last_name(receipt)).size > max_file_name_bytes
-        or folders.has(receipt) {
+    if is_too_long(last_name(receipt)) or folders.has(receipt) {
       fail SealError.no_receipt_name(name)
     }
   }

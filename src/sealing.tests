@@ -20,7 +20,7 @@ with Fs, Disk, FileInfo, FileControl = disk_with_batch(), Process = unix.FakePro
 fn seal_day() -> Entry {
   ledger_folder = grants.writable("ledger")
   var session = open_session(ledger_folder, none)
-  seal(edit session, ledger_folder, "day", ".", "out", none)
+  seal(edit session, ledger_folder, "day", none, ".", "out", none)
 }
 
 fn expect_good_receipts(entry_number: Int) {
@@ -125,6 +125,7 @@ test "a full disk leaves no receipts, and the batch can be sealed again" {
     edit session,
     ledger_folder,
     "day",
+    none,
     ".",
     "out",
     none,
@@ -132,7 +133,7 @@ test "a full disk leaves no receipts, and the batch can be sealed again" {
   expect not io.exists("out")
 
   Fs.free_bytes = 1_000_000
-  _ = seal(edit session, ledger_folder, "day", ".", "out", none)
+  _ = seal(edit session, ledger_folder, "day", none, ".", "out", none)
   expect_good_receipts(2)
 }
 
@@ -145,7 +146,15 @@ test "a name that marks an unfinished save is refused before anything is anchore
   Fs.files["day/{document}"] = []
   ledger_folder = grants.writable("ledger")
   var session = open_session(ledger_folder, none)
-  expect seal(edit session, ledger_folder, "day", ".", to, none) fails SealError.reserved_name(_)
+  expect seal(
+    edit session,
+    ledger_folder,
+    "day",
+    none,
+    ".",
+    to,
+    none,
+  ) fails SealError.reserved_name(_)
   expect Ledger.append never called
 }
 
@@ -179,7 +188,7 @@ test "whatever the names, a batch that's anchored gets its receipts" {
   Fs.files["day/{document}"] = []
   ledger_folder = grants.writable("ledger")
   var session = open_session(ledger_folder, none)
-  _ = seal(edit session, ledger_folder, "day", ".", to, none) catch _ {
+  _ = seal(edit session, ledger_folder, "day", none, ".", to, none) catch _ {
     expect Ledger.append never called
 
     // Every other name can be sealed.

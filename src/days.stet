@@ -1,0 +1,33 @@
+// Decides which day a batch is sealed with, and what its folder of receipts is called.
+import time { Date }
+
+pub type DayError = names_another(named: Date, given: Date) | too_late(day: Date)
+
+pub DayError is Shown {
+  fn text(self) -> LogLine {
+    match self {
+      :names_another(named, given) => "the folder names the day {named}, but --day is {given}"
+      :too_late(day) => "the day {day} is later than tomorrow in UTC"
+    }
+  }
+}
+
+// Returns the day that a real path ends in, as YYYY-MM-DD or YYYY/MM/DD.
+fn named_by(real_path: Str) -> Date? {
+  names = real_path.split('/').list()
+  Date.parse(try names.last()) else Date.parse(names.last_items(3).join("-"))
+}
+
+// `today` is in UTC. It's already tomorrow in some offices east of Greenwich.
+pub fn of_batch(real_path: Str, given: Date?, today: Date) -> Date? {
+  day = try given
+  if named_by(real_path) is some(named) and named != day { fail DayError.names_another(named, day) }
+  if time.days_between(today, day) > 1 { fail DayError.too_late(day) }
+  day
+}
+
+pub fn receipt_folder_name(real_path: Str, day: Date?) -> Text {
+  (_, some(name)) = real_path.cut_last('/') else panic("a real path is absolute")
+  sealed = day else return name
+  if named_by(real_path) == sealed { "{sealed}" } else { "{sealed}_{name}" }
+}
