@@ -1,11 +1,32 @@
 // Decides which day a batch is sealed with, and what its folder of receipts is called.
 import time { Date }
 
-pub type DayError = names_another(named: Date, given: Date) | too_late(day: Date)
+// The value of `seal --day`.
+pub type Choice = given(Date) | folder
+
+pub Choice is Shown {
+  fn text(self) -> Text {
+    match self {
+      :given(day) => "{day}"
+      :folder => "folder"
+    }
+  }
+}
+
+pub Choice is FromText {
+  misfit = "must be a real date, as YYYY-MM-DD, or the word folder"
+
+  fn read(text: Str) -> Choice? {
+    if text == "folder" { :folder } else { :given(try Date.parse(text)) }
+  }
+}
+
+pub type DayError = names_none | names_another(named: Date, given: Date) | too_late(day: Date)
 
 pub DayError is Shown {
   fn text(self) -> LogLine {
     match self {
+      :names_none => "the folder names no day: its real path has to end in YYYY-MM-DD or YYYY/MM/DD"
       :names_another(named, given) => "the folder names the day {named}, but --day is {given}"
       :too_late(day) => "the day {day} is later than tomorrow in UTC"
     }
@@ -19,9 +40,14 @@ fn named_by(real_path: Str) -> Date? {
 }
 
 // `today` is in UTC. It's already tomorrow in some offices east of Greenwich.
-pub fn of_batch(real_path: Str, given: Date?, today: Date) -> Date? {
-  day = try given
-  if named_by(real_path) is some(named) and named != day { fail DayError.names_another(named, day) }
+pub fn of_batch(real_path: Str, choice: Choice?, today: Date) -> Date? {
+  named = named_by(real_path)
+  day = match try choice {
+    :given(given) => given
+    :folder => named else fail DayError.names_none
+  }
+
+  if named is some(other) and other != day { fail DayError.names_another(other, day) }
   if time.days_between(today, day) > 1 { fail DayError.too_late(day) }
   day
 }

@@ -32,10 +32,12 @@ test "nothing else names a day" {
   expect named_by(path) is none
 }
 
-expect of_batch("/north", friday, monday) == friday
-expect of_batch("/2026/12/18", friday, monday) == friday
-expect of_batch("/2026/12/18", monday, monday) fails DayError.names_another(friday, monday)
+expect of_batch("/north", :given(friday), monday) == friday
+expect of_batch("/2026/12/18", :given(friday), monday) == friday
+expect of_batch("/2026/12/18", :given(monday), monday) fails DayError.names_another(friday, monday)
 expect of_batch("/9999-12-31", none, monday) is none
+expect of_batch("/2026/12/18", :folder, monday) == friday
+expect of_batch("/north", :folder, monday) fails DayError.names_none
 
 test "a day can be any time up to tomorrow" {
   (today, tomorrow, next) = each(
@@ -44,11 +46,13 @@ test "a day can be any time up to tomorrow" {
     ("2028-02-28", "2028-02-29", "2028-03-01"),
   )
   for day in ["0000-01-01", "1968-02-29", today, tomorrow] {
-    expect of_batch("/north", date(day), date(today)) == date(day)
+    expect of_batch("/north", :given(date(day)), date(today)) == date(day)
+    expect of_batch("/{day}", :folder, date(today)) == date(day)
   }
 
   for day in [next, "9999-12-31"] {
-    expect of_batch("/north", date(day), date(today)) fails DayError.too_late(date(day))
+    expect of_batch("/north", :given(date(day)), date(today)) fails DayError.too_late(date(day))
+    expect of_batch("/{day}", :folder, date(today)) fails DayError.too_late(date(day))
   }
 }
 

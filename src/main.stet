@@ -1,4 +1,4 @@
-// receipts seal BATCH... --ledger FOLDER --out FOLDER [--day DAY]
+// receipts seal BATCH... --ledger FOLDER --out FOLDER [--day DAY | --day folder]
 // receipts verify DOCUMENT RECEIPT --against FOLDER [--day DAY]
 import cli
 import codec
@@ -50,9 +50,9 @@ type Command =
 type Batches = List<cli.File> where it.size > 0
 
 data Seal {
-  ledger: cli.File,  // the ledger's folder, which is created if it's missing
-  out: cli.File,     // gets a folder of receipts for each batch, named for the batch or its day
-  day: Date?,        // the day to seal each batch with, as YYYY-MM-DD
+  ledger: cli.File,   // the ledger's folder, which is created if it's missing
+  out: cli.File,      // gets a folder of receipts for each batch, named for the batch or its day
+  day: days.Choice?,  // the batches' day, as YYYY-MM-DD, or `folder` for the one that each names
 }
 
 // Folders are granted by their option's name, so one named --ledger would be writable here too.
@@ -86,9 +86,9 @@ fn check_apart(first: cli.File, second: cli.File) {
 }
 
 // Returns the batch's day, and the name for its folder of receipts.
-fn day_and_name(folder: Path, given: Date?, today: Date) -> (Date?, Text) {
+fn day_and_name(folder: Path, choice: days.Choice?, today: Date) -> (Date?, Text) {
   real_path = io.real_path(folder)
-  day = days.of_batch(real_path, given, today)
+  day = days.of_batch(real_path, choice, today)
   (day, days.receipt_folder_name(real_path, day))
 }
 

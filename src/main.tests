@@ -199,6 +199,56 @@ test "without --day, a folder's name gives it no day" with scenarios {
   })
 }
 
+test "a backlog takes one run, in any order, beside late and undated batches" with scenarios {
+  folders = ["2026/12/18", "2026/11/18", "1968-02-29", "late", "misc"]
+  with_folders_at(monday_morning, folders, () => {
+    seal = "seal --ledger L --out R"
+    expect sealed_lines(run_command("{seal} 2026/12/18 2026/11/18/ 1968-02-29/. --day folder")) == [
+      "2026/12/18: 1 document, day 2026-12-18, entry 1",
+      "2026/11/18/: 1 document, day 2026-11-18, entry 2",
+      "1968-02-29/.: 1 document, day 1968-02-29, entry 3",
+    ]
+    expect sealed_lines(run_command("{seal} misc")) == ["misc: 1 document, entry 4"]
+    expect sealed_lines(run_command("{seal} late --day 2026-12-18"))
+      == ["late: 1 document, day 2026-12-18, entry 5"]
+
+    for (folder, issued, day) in [
+      ("2026/12/18", "2026-12-18", "2026-12-18"),
+      ("2026/11/18", "2026-11-18", "2026-11-18"),
+      ("1968-02-29", "1968-02-29", "1968-02-29"),
+      ("late", "2026-12-18_late", "2026-12-18"),
+    ] {
+      run = run_command("verify {folder}/deed R/{issued}/deed.receipt --against L --day {day}")
+      expect run.exit_code == 0
+    }
+  })
+}
+
+test "with --day folder, one batch without a good day stops the whole run" with scenarios {
+  (folder, message) = each(
+    ("north", "the folder names no day: its real path has to end in YYYY-MM-DD or YYYY/MM/DD"),
+    ("2026/12/23", "the day 2026-12-23 is later than tomorrow in UTC"),
+  )
+  with_folders_at(monday_morning, ["2026-12-18", folder], () => {
+    expect run_command("seal 2026-12-18 {folder} --ledger L --out R --day folder")
+      == failure("{folder}: {message}")
+    expect Ledger.open never called
+  })
+}
+
+test "of two clerks who seal one day's folders at once, one gets the day's receipt folder"
+    with scenarios {
+  folders = ["a/2026-12-18", "b/2026/12/18"]
+  with_folders_at(monday_morning, folders, () => {
+    clerks = folders.map(folder => start_command("seal {folder} --ledger L --out R --day folder"))
+    codes = clerks.filter_map(clerk => clerk.wait_for_exit(5m))
+    expect codes.sorted() == [0, 2]
+    winner = folders[if codes[0] == 0 { 0 } else { 1 }]
+    run = run_command("verify {winner}/deed R/2026-12-18/deed.receipt --against L --day 2026-12-18")
+    expect run.exit_code == 0
+  })
+}
+
 test "a batch that names another day stops the whole run" with scenarios {
   with_folders_at(monday_morning, ["north", "filed/2026/12/18"], () => {
     expect run_command("seal north filed/2026/12/18 --ledger L --out R --day 2026-12-21")

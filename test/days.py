@@ -1,6 +1,8 @@
 #!/usr/bin/env python3
 """Runs the built program, $PROGRAM, on batches that have a day."""
-import os, subprocess
+import json, os, subprocess
+from base64 import b64decode
+from hashlib import sha256
 from pathlib import Path
 
 PROGRAM = os.environ["PROGRAM"]
@@ -71,3 +73,68 @@ for day in None, "2026-12-17", "2026-12-18":
 NOT_DAYS = ["", "2026-02-29", "2026-12-8", "2026/12/18", "20261218", " 2026-12-18", "2026-12-18\n", "2026-12-18T00:00:00Z", "20805", "Folder"]
 for day in NOT_DAYS + ["folder"]:
     assert verify("the will\n", WILL, day) == (2, ""), day
+
+
+def seal(*args):
+    return run("seal", *args, "--ledger", "ledger", "--out", "issued")
+
+
+def expect_refused(args, *parts):
+    before = Path("ledger/anchors.ledger").read_text(), sorted(Path("issued").rglob("*"))
+    done = seal(*args)
+    assert (done.returncode, done.stdout) == (2, "") and all(part in done.stderr for part in parts), done
+    assert (Path("ledger/anchors.ledger").read_text(), sorted(Path("issued").rglob("*"))) == before
+
+
+for folder in "north", "filed/2026-12-18", "filed/2026/12/18", "filed/9999/12/31", "x" * 245:
+    write(f"{folder}/deed", "the deed\n")
+
+write("issued/2026-12-18/will.receipt", WILL)
+write("issued/.last-entry", LEDGER.splitlines(keepends=True)[1])
+expect_refused(["filed/2026-12-18", "filed/9999/12/31", "--day", "folder"], "9999-12-31")
+expect_refused(["north", "filed/2026/12/18", "--day", "2026-12-21"], "2026-12-18", "2026-12-21")
+expect_refused(["filed/2026/12/18", "--day", "folder"], "already exists")
+expect_refused(["x" * 245, "--day", "2020-01-01"], "too long")
+for day in NOT_DAYS:
+    expect_refused(["north", "--day", day], "--day")
+
+# It's the real path that names a day, and not a link's name.
+os.symlink("north", "2020-01-01")
+os.symlink("filed/2026/12/18", "latest")
+expect_refused(["2020-01-01", "--day", "folder"], "names no day")
+expect_refused(["latest", "--day", "2020-01-01"], "2026-12-18", "2020-01-01")
+
+
+def expect_sealed(folder, size, option, day, issued):
+    """Seals a new batch, and replays its receipts by README.md's "Formats"."""
+    for n in range(size):
+        write(f"{folder}/{n}", "page" * (n % 3))
+
+    done = seal(folder, "--day", option)
+    line = Path("ledger/anchors.ledger").read_text().splitlines(keepends=True)[-1]
+    number, _, _, root, _ = line.split()
+    count = "1 document" if size == 1 else f"{size} documents"
+    assert (done.returncode, done.stdout) == (0, f"{folder}: {count}, day {day}, entry {int(number)}, root {root}\n"), done
+    assert Path("issued/.last-entry").read_text() == line
+
+    for n in range(size):
+        text = Path(f"issued/{issued}/{n}.receipt").read_text()
+        receipt = json.loads(text)
+        assert list(receipt) == ["entry", "batch_size", "position", "salt", "siblings", "marks", "day"]
+        assert receipt["day"] == day
+
+        document = Path(f"{folder}/{n}").read_text()
+        node = sha256(b"\x00" + b64decode(receipt["salt"]) + sha256(document.encode()).digest()).digest()
+        for level, sibling in enumerate(map(b64decode, receipt["siblings"])):
+            assert node[:4] == b64decode(receipt["marks"][level])
+            node = sha256(b"\x01" + (sibling + node if receipt["position"] >> level & 1 else node + sibling)).digest()
+        assert sha256(b"\x02" + day.encode() + node).hexdigest() == root
+        assert verify(document, text, day)[0] == 0
+
+
+Path("filed/2020/02/29").mkdir(parents=True)
+os.symlink("filed/2020/02/29", "leap")
+expect_sealed("leap", 5, "folder", "2020-02-29", "2020-02-29")
+expect_sealed("filed/0987-06-05", 1, "folder", "0987-06-05", "0987-06-05")
+expect_sealed("late", 2, "2020-02-29", "2020-02-29", "2020-02-29_late")
+expect_sealed("y" * 244, 3, "1968-02-29", "1968-02-29", "1968-02-29_" + "y" * 244)
