@@ -39,8 +39,22 @@ fn named_by(real_path: Str) -> Date? {
   Date.parse(try names.last()) else Date.parse(names.last_items(3).join("-"))
 }
 
+spec fn is_allowed(day: Date, today: Date) -> Bool { day.day_number() <= today.day_number() + 1 }
+
 // `today` is in UTC. It's already tomorrow in some offices east of Greenwich.
 pub fn of_batch(real_path: Str, choice: Choice?, today: Date) -> Date? {
+  claim if choice is none { succeeds and result is none }
+  claim if choice is some(:given(day)) {
+    succeeds
+        == (is_allowed(day, today) and (named_by(real_path) is none or named_by(real_path) == day))
+      and if succeeds { result == day }
+  }
+
+  claim if choice is some(:folder) {
+    succeeds == (named_by(real_path) is some(day) and is_allowed(day, today))
+      and if succeeds { result == named_by(real_path) }
+  }
+
   named = named_by(real_path)
   day = match try choice {
     :given(given) => given

@@ -87,6 +87,12 @@ fn check_apart(first: cli.File, second: cli.File) {
 
 // Returns the batch's day, and the name for its folder of receipts.
 fn day_and_name(folder: Path, choice: days.Choice?, today: Date) -> (Date?, Text) {
+  claim if succeeds and result is (day, _) {
+    any io.real_path(resolved) returned path {
+      resolved == folder and days.of_batch(path, choice, today) returned day
+    }
+  }
+
   real_path = io.real_path(folder)
   day = days.of_batch(real_path, choice, today)
   (day, days.receipt_folder_name(real_path, day))
@@ -112,6 +118,16 @@ fn seal(batches: [cli.File], options: Seal) -> u8 {
 
   // Every batch is checked against, and recorded in, the folder that --out names.
   claim before sealing.seal(out: folder) { folder == options.out.path() }
+
+  // Each batch is sealed with the day that was just decided from --day and its own folder.
+  claim before sealing.seal(folder: sealed, day: sent, name: called_as) {
+    last day_and_name(sealed, options.day, _) returned (sent, called_as)
+  }
+
+  // Nothing is anchored until every batch's day has been accepted.
+  claim before sealing.seal {
+    every batch in batches { day_and_name(batch.path(), options.day, _) returned _ }
+  }
 
   today = time.date(Clock.now())
   check_apart(options.ledger, options.out)

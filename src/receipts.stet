@@ -1,5 +1,6 @@
 // Issues the receipts of a batch, and checks one against what the ledger holds.
 import json { Json }
+import sha256 { sha256_of }
 import time { Date }
 import ./hashes { Hash, Salt }
 import ./tree { Tree, halvings, node_above }
@@ -58,6 +59,40 @@ pub spec fn Receipt.node_at(self, document: Hash, level: Int) -> Hash {
 pub spec fn Receipt.replays_to(self, document: Hash, root: Hash) -> Bool {
   top = @node_at(document, @siblings.size)
   root == if @day is some(day) { hashes.dated(day, top) } else { top }
+}
+
+// The bytes that a replay hashes last.
+spec fn Receipt.last_input(self, document: Hash) -> [u8] {
+  top = @siblings.size
+  if @day is some(day) { return hashes.dated_input(day, @node_at(document, top)) }
+  if top == 0 { return hashes.leaf_input(@salt, document) }
+  below = @node_at(document, top - 1)
+  if tree.index_above(@position, top - 1) % 2 == 0 {
+    hashes.inner_input(below, @siblings[top - 1])
+  } else {
+    hashes.inner_input(@siblings[top - 1], below)
+  }
+}
+
+// Whoever makes a receipt reach a batch's root with another day, with a day that the batch lacks or
+// without the one that it has, has found a collision in SHA-256. They may choose all the rest.
+pub proof fn another_day_takes_a_collision(
+  issued: Receipt,
+  document: Hash,
+  forged: Receipt,
+  other_document: Hash,
+  root: Hash,
+) {
+  require issued.replays_to(document, root), forged.replays_to(other_document, root)
+  require forged.day != issued.day
+  claim issued.last_input(document) != forged.last_input(other_document)
+  claim sha256_of(issued.last_input(document)) == sha256_of(forged.last_input(other_document))
+
+  if issued.day is some(day) and forged.day is some(other_day) {
+    top = issued.node_at(document, issued.siblings.size)
+    other_top = forged.node_at(other_document, forged.siblings.size)
+    hashes.each_day_has_its_own_inputs(day, top, other_day, other_top)
+  }
 }
 
 pub spec fn Receipt.matches_at(self, document: Hash, root: Hash, level: Int) -> Bool {

@@ -104,6 +104,7 @@ pub fn seal(
   }
 
   claim before save_receipts(batch, _, _) { documents.read_batch(folder) returned batch.documents }
+  claim before save_receipts(batch, _, _) { batch.day == day }
 
   // The entry is looked for and recorded in the folder that gets the receipts.
   claim before last_entry.load(opened) { io.Folder.open_to_edit(out) returned opened }

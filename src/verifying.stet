@@ -50,11 +50,24 @@ pub fn verify(
       and any documents.hash_file(_) returned hash { receipt.replays_to(hash, entry.anchor.root) }
   }
 
+  // Nor does a receipt for another day than the one that was asked about, or for none.
+  claim if succeeds and result is :checked(receipt, _, :yes) and day is some(asked) {
+    receipt.day == asked
+  }
+
   // A good receipt gets nothing but a yes, since every other ending needs the grounds below.
   claim if succeeds and result is :checked(receipt, entry, verdict) {
     was_given(receipt)
       and Ledger.find(_, receipt.entry) returned :ok(some(entry))
       and any documents.hash_file(_) returned hash { receipt.deserves(verdict, hash, entry.anchor) }
+  }
+
+  claim if succeeds and result is :other_day(receipt, entry, asked) {
+    day == asked
+      and receipt.day != asked
+      and was_given(receipt)
+      and Ledger.find(_, receipt.entry) returned :ok(some(entry))
+      and any documents.hash_file(_) returned hash { receipt.deserves(:yes, hash, entry.anchor) }
   }
 
   claim if succeeds and result is :no_such_entry(number) {
@@ -108,6 +121,16 @@ pub fn Answer.line(self) -> Text {
 
   // A batch's day is only the clerk's word, so a verifier is always told this too.
   claim if self is :checked(_, entry, :yes) { result.ends_with(", sealed at {entry.sealed_at}") }
+
+  // The only day that a yes gives is the receipt's, which is part of the root.
+  claim if self is :checked(receipt, entry, :yes) {
+    place = "position {receipt.position} of {receipt.batch_size} in entry {entry.number}"
+    if receipt.day is some(day) {
+      result == "yes: {place}, day {day}, sealed at {entry.sealed_at}"
+    } else {
+      result == "yes: {place}, sealed at {entry.sealed_at}"
+    }
+  }
 
   match self {
     :checked(receipt, entry, :yes) => {
