@@ -59,7 +59,4 @@ pub proof fn each_day_has_its_own_inputs(day: Date, top: Hash, other_day: Date, 
   claim if dated_input(day, top) == dated_input(other_day, other_top) { day == other_day }
 
   time.date_text_round_trip(day, [])
-  time.date_text_round_trip(other_day, [])
-  prove dated_input(day, top)[1..11] == time.date_text(day)
-  prove dated_input(other_day, other_top)[1..11] == time.date_text(other_day)
 }

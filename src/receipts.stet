@@ -88,6 +88,7 @@ pub proof fn another_day_takes_a_collision(
   claim issued.last_input(document) != forged.last_input(other_document)
   claim sha256_of(issued.last_input(document)) == sha256_of(forged.last_input(other_document))
 
+  // If only one has a day, the inputs differ in their first byte, and otherwise in the next ten.
   if issued.day is some(day) and forged.day is some(other_day) {
     top = issued.node_at(document, issued.siblings.size)
     other_top = forged.node_at(other_document, forged.siblings.size)
