@@ -25,7 +25,7 @@ None.
 - Clerks who share an output folder take turns, from reading .last-entry to replacing it, so it never goes back to an earlier entry. The turn is a lock on the folder, which anyone who can read the folder can hold. A run waits for it with no time limit, and says so after 10 seconds.
 - Each seal replaces .last-entry with a new file, whose mode follows the umask. So clerks with different logins need a umask that lets the others read it, and a folder that isn't sticky. A run that's killed while saving it may leave a hidden file beside it, ending in .saving~, which does no harm.
 - A day is a real date from 0000-01-01 on, written exactly YYYY-MM-DD. A batch folder names a day if its real path, with links resolved, ends in YYYY-MM-DD or YYYY/MM/DD, as whole names. No other form does, such as 2026-12/18 or 2026/12/8, and nor does a folder inside a day's, such as 2026-12-18/north.
-- `seal --day DAY` gives every batch that day, and `seal --day folder` gives each the day that it names. The whole run exits with 2, before anything is anchored, if the value is neither, if it's `folder` and a batch names no day, if a batch names another day than the one given, or if a day is later than tomorrow in UTC, by the clerk's clock at the start of the run. Days may come in any order, and entries may share one. Without `--day`, no batch has a day, whatever its folder is called.
+- `seal --day DAY` gives every batch that day, and `seal --day folder` gives each the day that it names. The whole run exits with 2, before anything is anchored, if the value is neither, if it's `folder` and a batch names no day, if a batch names another day than the one given, or if a day is later than tomorrow in UTC, by the clerk's clock at the start of the run. Days may come in any order, and entries may share one. Without `--day`, no batch has a day, whatever its folder is called. If `--day` is given twice, to either command, the last one counts.
 - A batch's receipts go in a new folder in the output folder. For an undated batch, that has the batch's name. For a dated one it's DAY if the batch folder names the day, and otherwise DAY_NAME. If it exists, or DAY_NAME is longer than 255 bytes, the batch is refused before it's anchored, so receipts are never replaced. The run's earlier batches stay sealed.
 - So without `--day`, 2027/02/07 is refused after 2027/01/07, and with it, south/2027-01-07 is refused after north/2027-01-07. The second needs another name or another `--out`.
 - The ledger and output folders are created if they're missing. Each new one is private to its owner, as are any new folders above it, and one that exists keeps its permissions. Receipts follow the umask, so it's the output folder that hides them. Neither folder may hold or be inside the other, or a batch.
