@@ -1,7 +1,7 @@
 # Notes
 
 ## Open questions about the spec
-None.
+- **Should a document whose line ends changed on the way get a yes?** The ticket on line ends asks for the same answer whichever ends verify's files have. For the document, that clashes with rule 2: its bytes are what's sealed, and with other line ends they don't lead to the root. A yes would vouch for a file that was never filed, and in a scan, a PDF or a signed message those bytes aren't just layout. So rule 2 is kept, and such a document gets a no at level 0. Only the ledger and the receipt may change their line ends. To allow more, the owner would have to change rule 2, and say which documents count as text and how a yes shows that the bytes differ.
 
 ## Rules that must always hold
 1. My receipt, dated or not, replayed with my document, gives exactly the root that the ledger holds.
@@ -15,6 +15,9 @@ None.
 9. A run that's killed at any moment never makes a later seal refuse an intact ledger.
 10. The ledger library can write only to the ledger's folder.
 11. A yes that gives a day, or answers `verify --day`, is for the very day that the batch was sealed with. No edit to a receipt gets a yes for another.
+12. A damaged or moved ledger line is never believed, whatever its line end.
+13. Verify changes none of the files that it's given.
+14. A document, receipt and ledger that got a yes from an earlier version still get it.
 
 ## Other rules
 - A batch is every file in and below its folder, hidden ones included, in order of name. Only contents are sealed, so a document can be renamed, and duplicates can use each other's receipts.
@@ -35,6 +38,8 @@ None.
 - A failed sync of the ledger fails only that run. Its line stays, and the next run appends as usual, though a disk that has lost one write may lose later ones to the same block.
 - A ledger line that's torn or damaged stays, and keeps its number. Verifying against it is a failure (exit code 2), and other entries still work. A ledger that ends before the receipt's entry, as an old copy may, gives a no.
 - If an intact entry isn't on its own line, as when earlier lines or bytes have been deleted or added, nothing is sealed until the file is restored. Verifying an entry that has moved is a failure, and not a no.
+- Verify answers from a copy of the ledger with CRLF ends just as from the original, with the same failures. Damage to the copy itself, even to a line's CR or LF, fails only the lines that it touches, if it adds and removes no bytes or CRLFs. A lone CR isn't a line end. A copy that mixes LF and CRLF may be a failure for any entry, except one that ends in LF and is at the same offset as in the original.
+- For seal, a line of the ledger or of .last-entry that ends in CRLF isn't intact.
 - An append fails if the ledger no longer has the entry of the run's previous batch, even if the library has restarted since. It also fails if the file has been replaced or has shrunk since the library opened it. Restore the file before sealing again.
 - Otherwise, lines that someone cuts from the ledger aren't noticed if no intact entry follows them and the output folder doesn't remember one of them. Their numbers would be used again, and published copies are the defense against that.
 - The ledger isn't signed or chained, so whoever can write the file can change an entry's time or root, and verify believes it. A verifier takes the root from a copy of the ledger that they trust, and never from the receipt.
@@ -43,5 +48,6 @@ None.
 - A receipt whose day was changed, added or removed stops matching at the top level, as with a wrong root. In a batch of one, that's level 0. One whose `day` is anything but a day's text, even null, is malformed.
 - `verify --day DAY` exits with 2 if DAY isn't a day. It turns a yes into a no unless the batch was sealed with that day, and changes no other answer or failure. The sealing time never stands in for a day.
 - A document that's verified has to be a regular file, and not a pipe.
+- Each CRLF in a receipt is read as LF, so it makes no difference even to the reason for a no, or to whether the receipt is too large, which is over 1 MiB.
 - A receipt that's malformed gets a no, and so does one with a damaged mark, even if its siblings lead to the root.
 - An entry's time is when it was sealed, by the clerk's clock, in UTC and whole seconds. A clock that's before 1970 or after 9999 fails the run. It isn't checked against earlier entries, so it can be before that of the entry above. The batch folder's name isn't in the ledger, and its day is there only as part of the root.
