@@ -8,6 +8,10 @@
 //! was damaged later, so it's padded and left in place, and its number isn't used again. An
 //! intact entry on the wrong line means that someone has edited the file. The next line's number
 //! may then be taken already, so nothing more is appended.
+//!
+//! Lines end in LF. Only `find` also takes a copy whose ends have become CRLF, by turning them back
+//! in memory. It can't just count longer lines, since damage may have added or removed an LF before
+//! the copy was made.
 
 // stet writes this module, which has the types of ledger.stet.
 mod stet;
@@ -15,7 +19,7 @@ mod stet;
 use std::collections::HashMap;
 use std::error::Error;
 use std::fs::{self, File, OpenOptions};
-use std::io::{ErrorKind, Write};
+use std::io::{self, BufRead, BufReader, ErrorKind, Read, Write};
 use std::ops::RangeInclusive;
 use std::os::unix::fs::{FileExt, MetadataExt};
 use std::path::{Path, PathBuf};
@@ -27,6 +31,7 @@ type Result<T> = std::result::Result<T, Box<dyn Error>>;
 
 const FILE_NAME: &str = "anchors.ledger";
 const LINE_BYTES: usize = 20 + 1 + 20 + 1 + 20 + 1 + 64 + 1 + 8 + 1;
+const CRLF_LINE_BYTES: usize = LINE_BYTES + 1;
 const LOST_ENTRIES: &str = "the ledger lost entries while it was open";
 
 // Stet panics at an entry that doesn't fit its types, so a line outside these counts as damaged.
@@ -69,15 +74,70 @@ impl Session {
 
 pub fn find(folder: &str, number: i64) -> Result<Option<Entry>> {
     let file = File::open(Path::new(folder).join(FILE_NAME))?;
-    let start = start_of(number)?;
     let size = file.metadata()?.len();
+    let found = find_in(&file, size, number);
+
+    // An intact LF line in its place counts, whatever the other lines end in.
+    if !matches!(found, Ok(Some(_)))
+        && let Some(original) = undo_crlf(BufReader::new(file.take(size)))?
+    {
+        return find_in(&original, original.len() as u64, number);
+    }
+    found
+}
+
+fn find_in(ledger: &impl Source, size: u64, number: i64) -> Result<Option<Entry>> {
+    let start = start_of(number)?;
     if start >= size.into() {
-        check_last_entry_is_in_place(&file, size)?;
+        check_last_entry_is_in_place(ledger, size)?;
         return Ok(None);
     }
 
-    let entry = read_entry(&file, start.try_into()?)?;
+    let entry = read_entry(ledger, start.try_into()?)?;
     entry.map(Some).ok_or_else(|| format!("entry {number} is damaged").into())
+}
+
+/// Returns the ledger that a copy with CRLF ends was made from. For a ledger with LF ends it returns
+/// none, and reads no further than the first intact line.
+fn undo_crlf(mut copy: impl BufRead) -> Result<Option<Vec<u8>>> {
+    let mut original = Vec::new();
+    let mut pending = Vec::new(); // What has been read since the last whole CRLF line.
+    while copy.read_until(b'\n', &mut pending)? > 0 {
+        if let Some((damage, [text @ .., b'\r', b'\n'])) = pending.split_last_chunk::<CRLF_LINE_BYTES>()
+            && text.iter().all(|&byte| byte.is_ascii_hexdigit() || byte == b' ')
+        {
+            original.extend(undo_crlf_in_damage(damage));
+            original.extend_from_slice(text);
+            original.push(b'\n');
+            pending.clear();
+        } else if pending.last_chunk::<LINE_BYTES>().is_some_and(|line| parse_line(line).is_some()) {
+            return if original.is_empty() { Ok(None) } else { Err("it mixes LF and CRLF line ends".into()) };
+        }
+    }
+
+    original.extend(undo_crlf_in_damage(&pending));
+    Ok(Some(original))
+}
+
+fn undo_crlf_in_damage(damage: &[u8]) -> Vec<u8> {
+    (0..damage.len()).filter(|&at| !damage[at..].starts_with(b"\r\n")).map(|at| damage[at]).collect()
+}
+
+/// A ledger's bytes, in its file or in memory.
+trait Source {
+    fn read_into(&self, bytes: &mut [u8], start: u64) -> io::Result<()>;
+}
+
+impl Source for File {
+    fn read_into(&self, bytes: &mut [u8], start: u64) -> io::Result<()> {
+        self.read_exact_at(bytes, start)
+    }
+}
+
+impl Source for Vec<u8> {
+    fn read_into(&self, bytes: &mut [u8], start: u64) -> io::Result<()> {
+        (&self[start as usize..]).read_exact(bytes)
+    }
 }
 
 struct Log {
@@ -184,9 +244,9 @@ fn number_at(start: u64) -> i64 {
 }
 
 /// Returns none if the line at this offset is torn, damaged or out of place.
-fn read_entry(file: &File, start: u64) -> Result<Option<Entry>> {
+fn read_entry(file: &impl Source, start: u64) -> Result<Option<Entry>> {
     let mut line = [0; LINE_BYTES];
-    match file.read_exact_at(&mut line, start) {
+    match file.read_into(&mut line, start) {
         Ok(()) => Ok(parse_line(&line).filter(|entry| entry.number == number_at(start))),
         Err(error) if error.kind() == ErrorKind::UnexpectedEof => Ok(None),
         Err(error) => Err(error.into()),
@@ -195,9 +255,9 @@ fn read_entry(file: &File, start: u64) -> Result<Option<Entry>> {
 
 /// Fails if an entry that belongs elsewhere begins in the line at this offset. It may begin at any
 /// byte, since an edit needn't add or remove whole lines, and its line ending may have been changed.
-fn check_no_moved_entry(file: &File, start: u64, size: u64) -> Result<()> {
+fn check_no_moved_entry(file: &impl Source, start: u64, size: u64) -> Result<()> {
     let mut bytes = vec![0; (size - start).min(2 * (LINE_BYTES as u64 - 1)) as usize];
-    file.read_exact_at(&mut bytes, start)?;
+    file.read_into(&mut bytes, start)?;
     for (shift, text) in bytes.windows(LINE_BYTES - 1).enumerate() {
         if let Some(Entry { number, .. }) = parse_line(&[text, b"\n"].concat())
             && (shift > 0 || number != number_at(start))
@@ -209,7 +269,7 @@ fn check_no_moved_entry(file: &File, start: u64, size: u64) -> Result<()> {
 }
 
 /// A ledger that has lost earlier lines is too short for entries that it still has.
-fn check_last_entry_is_in_place(file: &File, size: u64) -> Result<()> {
+fn check_last_entry_is_in_place(file: &impl Source, size: u64) -> Result<()> {
     for index in (0..size.div_ceil(LINE_BYTES as u64)).rev() {
         let start = index * LINE_BYTES as u64;
         if read_entry(file, start)?.is_some() {

@@ -23,6 +23,7 @@ pub port Ledger {
     -> ok(Entry) | failed(glue.LibraryError)
 
   // Returns none if the ledger ends before that entry, and fails if the entry is damaged or moved.
+  // Unlike a session, it also takes a copy whose lines end in CRLF.
   find(folder: grants.Readable, number: EntryNumber) readonly within 60s
     -> ok(Entry?) | failed(glue.LibraryError)
     guarded claim if result is :ok(some(entry)) { entry.number == number }

@@ -1,0 +1,194 @@
+#!/usr/bin/env python3
+"""Runs the built program, $PROGRAM, on files whose line ends changed on the way."""
+import os, subprocess, zlib
+from pathlib import Path
+
+PROGRAM = os.environ["PROGRAM"]
+COPY = Path("copy/anchors.ledger")
+COPY.parent.mkdir()
+
+# The owner made this ledger and these receipts. The lease was sealed with its CRLFs.
+LEDGER = b"""\
+00000000000000000001 00000000000000000002 00000000001797526800 e5bbf8a3c7b9bc5979f293907967bef361f27c0415dff25aae55e7f422bbb14a b6711e79
+00000000000000000002 00000000000000000001 00000000001797843600 0c0aaf547c1cea4c0b2235f54e4c5f468fbea99aaf9e9eb51d95640ef361f5be b694596e
+00000000000000000003 00000000000000000003 00000000001797872400 45af85f6f34fa79c778561dc37f4fd42144a7538f100e2b633cf19101f3ee2cf 208e38be
+"""
+WILL = b"the will\n"
+WILL_RECEIPT = b'{"entry":1,"batch_size":2,"position":1,"salt":"tEUvcu48vDZcTBLUWF8WRQ==","siblings":["HFNth1lmPbWVrKCX6QJOVNRhoQoH5c+kpW2oYEw3TG0="],"marks":["5HoEeQ=="]}\n'
+LEASE = b"the lease\r\nof the mill\r\n"
+LEASE_RECEIPT = b"""\
+{
+ "entry": 3,
+ "batch_size": 3,
+ "position": 1,
+ "salt": "xLTb2lgwIWUgJ/+ARdIPew==",
+ "siblings": [
+  "pXA94vT+yPOiDRsnorj4kReyo4la05VNCEfZYjxPQ4w=",
+  "+gelwY9EptMjkEOuc/oXorR3oVhegeUXLRXMe8LQKBA="
+ ],
+ "marks": [
+  "bWfSQg==",
+  "WJl6Rg=="
+ ],
+ "day": "2026-12-21"
+}
+"""
+NOTICE = b"a notice\n"
+NOTICE_RECEIPT = b'{"entry":4,"batch_size":1,"position":0,"salt":"PUEfbg/ViE5j1R0XrBd0Xw==","siblings":[],"marks":[],"day":"2026-12-22"}\n'
+
+
+def lf(text):
+    return text
+
+
+def crlf(text):
+    return text.replace(b"\n", b"\r\n")
+
+
+def verify(document, receipt, ledger, *options):
+    """Returns the exit code and all that's printed. No file may change."""
+    files = {Path("document"): document, Path("receipt"): receipt, COPY: ledger}
+    for path, contents in files.items():
+        path.write_bytes(contents)
+
+    command = [PROGRAM, "verify", "document", "receipt", "--against", "copy", *options]
+    done = subprocess.run(command, capture_output=True, text=True, timeout=60)
+    assert all(path.read_bytes() == contents for path, contents in files.items())
+    assert os.listdir("copy") == [COPY.name]
+    assert (done.stdout if done.returncode == 2 else done.stderr) == "", done
+    return done.returncode, done.stdout + done.stderr
+
+
+def yes(text):
+    return 0, f"yes: {text}\n"
+
+
+def no(text):
+    return 1, f"no: {text}\n"
+
+
+def failure(text):
+    return 2, f"receipts: can't read the ledger: {text}\n"
+
+
+def moved(number):
+    return failure(f"entry {number} is out of place: the file has been edited")
+
+
+# The ticket's cases and the other kinds of no, with each file changed or not.
+will_yes = yes("position 1 of 2 in entry 1, sealed at 2026-12-17T17:00:00.000Z")
+lease_yes = yes("position 1 of 3 in entry 3, day 2026-12-21, sealed at 2026-12-21T17:00:00.000Z")
+damaged = LEDGER.replace(b"e5bbf8a3", b"e5bbf8a#")
+for document, receipt, ledger, options, answer in [
+    (WILL, WILL_RECEIPT, LEDGER, [], will_yes),
+    (LEASE, LEASE_RECEIPT, LEDGER, ["--day", "2026-12-21"], lease_yes),
+    (LEASE, LEASE_RECEIPT, LEDGER, ["--day", "2026-12-18"], no("entry 3 is for 2026-12-21, not 2026-12-18")),
+    (WILL, LEASE_RECEIPT, LEDGER, [], no("the path stops matching at level 0 (the document)")),
+    (NOTICE, NOTICE_RECEIPT, LEDGER, [], no("this ledger has no entry 4")),
+    (WILL, WILL_RECEIPT, damaged, [], failure("entry 1 is damaged")),
+    (LEASE, LEASE_RECEIPT, damaged, [], lease_yes),
+    (LEASE, LEASE_RECEIPT, LEDGER[137:], [], moved(3)),
+    (WILL, WILL_RECEIPT, LEDGER, ["--day", "2026-12-17"], no("entry 1 was sealed without a day")),
+    (WILL, WILL_RECEIPT.replace(b'"entry":1', b'"entry":2'), LEDGER, [], no("the receipt is for a batch of 2, but entry 2 has 1")),
+    (LEASE, LEASE_RECEIPT.replace(b"12-21", b"12-18"), LEDGER, [], no("the path stops matching at level 2 (the root)")),
+]:
+    for receipt_ends in lf, crlf:
+        for ledger_ends in lf, crlf:
+            got = verify(document, receipt_ends(receipt), ledger_ends(ledger), *options)
+            assert got == answer, (got, answer, receipt_ends, ledger_ends)
+
+
+def line(number):
+    """An entry with the will's root, so that the will gets a yes from any that's believed."""
+    fields = b"%020d" % number + LEDGER[20:127]
+    return fields + b" %08x\n" % zlib.crc32(fields)
+
+
+def lines(*numbers):
+    return b"".join(map(line, numbers))
+
+
+def look_up(number, ledger):
+    return verify(WILL, WILL_RECEIPT.replace(b'"entry":1', b'"entry":%d' % number), ledger)
+
+
+def expect_entries(ledger, outcomes, first=1):
+    """Each letter is for one entry: y for a yes, d for damaged and n for no such entry."""
+    for number, outcome in enumerate(outcomes, first):
+        assert look_up(number, ledger) == {
+            "y": yes(f"position 1 of 2 in entry {number}, sealed at 2026-12-17T17:00:00.000Z"),
+            "d": failure(f"entry {number} is damaged"),
+            "n": no(f"this ledger has no entry {number}"),
+        }[outcome], (number, outcomes, ledger)
+
+
+# A line that was damaged before the copy was made, even by gaining or losing an LF, fails alone.
+for harm in [
+    lambda whole: whole[:70] + b"\n" + whole[71:],
+    lambda whole: whole[:70].ljust(136) + b"\n",  # torn, and then padded by a seal
+    lambda whole: whole[:-1] + b" ",
+    lambda whole: whole[:-1] + b"\r",
+    lambda whole: whole[:-2] + b"\r\n",
+    lambda whole: bytes(137),
+    lambda whole: b"\n" * 137,
+]:
+    for ends in lf, crlf:
+        expect_entries(ends(harm(line(1)) + lines(2, 3)), "dyyn")
+        expect_entries(ends(line(1) + harm(line(2)) + line(3)), "ydyn")
+        expect_entries(ends(line(1) + harm(line(2)) + harm(line(3))), "yddn")
+
+for ends in lf, crlf:
+    expect_entries(ends(line(1)), "yn")
+    expect_entries(ends(line(1).replace(b"e5", b"e#")), "dn")
+
+# A copy may stop at any byte.
+for size in 1, 70, 136, 137:
+    expect_entries(crlf(line(1))[:size], "dn")
+    expect_entries(crlf(lines(1, 2)) + crlf(line(3))[:size], "yydn")
+
+# Moved entries are failures, even where the extra CRs put one at its usual offset.
+for ends in lf, crlf:
+    for edited in lines(2, 3), lines(1, 1, 2, 3), b"\n" + lines(1, 2, 3), lines(1, 2, 3)[1:], b"0" + lines(1, 2, 3):
+        expect_entries(ends(edited), "d", first=2)
+        assert look_up(9, ends(edited)) == moved(3), edited
+
+    expect_entries(ends(lines(2, 1, 3)), "ddyn")
+    assert look_up(9, ends(lines(1, 2)[1:])) == moved(2)
+    assert look_up(3, ends(lines(2, 3)[:-1])) == moved(3)
+    assert look_up(139, ends(lines(*range(2, 141)))) == failure("entry 139 is damaged")
+    assert look_up(138, ends(lines(1, *range(1, 141)))) == failure("entry 138 is damaged")
+
+# The CRs of an old copy add up to more than a line, but aren't taken for one.
+expect_entries(crlf(lines(*range(1, 301))), "yynnn", first=299)
+
+# A lone CR isn't a line end.
+expect_entries(lines(1, 2, 3).replace(b"\n", b"\r"), "ddd")
+expect_entries(lines(1, 2, 3).replace(b"\n", b"\r\r\n"), "ddd")
+
+# In a mixed copy, an LF line at its usual offset gets its yes, and nothing that has moved does.
+mixes = failure("it mixes LF and CRLF line ends")
+expect_entries(lines(1, 2) + crlf(lines(3, 4)), "yydd")
+expect_entries(crlf(line(1)) + b" " * 135 + b"\n" + line(3), "y", first=3)
+assert [look_up(number, crlf(line(1)) + lines(2, 3)) for number in (1, 2, 3, 4)] == [mixes] * 4
+assert look_up(139, crlf(line(1)) + lines(1, *range(2, 139)) + crlf(line(139))) == mixes
+assert look_up(138, lines(1, *range(1, 138)) + crlf(line(138))) == failure("entry 138 is damaged")
+
+# For seal, a line that ends in CRLF still isn't intact, and what it adds ends in LF.
+Path("batch").mkdir()
+Path("batch/will").write_bytes(WILL)
+Path("out").mkdir()
+SEAL = [PROGRAM, "seal", "batch", "--ledger", "copy", "--out", "out"]
+for ledger, last_entry, message in [
+    (crlf(LEDGER), None, "entry 2 is out of place"),
+    (crlf(line(1)), line(1), "entry 1 is missing or changed"),
+    (line(1), crlf(line(1)), "isn't exactly one intact line"),
+]:
+    COPY.write_bytes(ledger)
+    if last_entry:
+        Path("out/.last-entry").write_bytes(last_entry)
+    done = subprocess.run(SEAL, capture_output=True, text=True, timeout=60)
+    assert done.returncode == 2 and message in done.stderr and COPY.read_bytes() == ledger, done
+
+Path("out/.last-entry").write_bytes(line(1))
+subprocess.run(SEAL, check=True, capture_output=True, timeout=60)
+assert all(b"\r" not in path.read_bytes() for path in [COPY, Path("out/.last-entry"), Path("out/batch/will.receipt")])
