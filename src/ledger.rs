@@ -115,12 +115,22 @@ fn undo_crlf(mut copy: impl BufRead) -> Result<Option<Vec<u8>>> {
         }
     }
 
+    if original.is_empty() && !pending.contains(&b'\r') {
+        return Ok(None);
+    }
     original.extend(undo_crlf_in_damage(&pending));
     Ok(Some(original))
 }
 
+/// Damage that came before the copy was made fills whole lines again once each CRLF is an LF.
+/// Damage to the copy itself may have hit the ends, and fills whole CRLF lines as it stands.
 fn undo_crlf_in_damage(damage: &[u8]) -> Vec<u8> {
-    (0..damage.len()).filter(|&at| !damage[at..].starts_with(b"\r\n")).map(|at| damage[at]).collect()
+    let kept = (0..damage.len()).filter(|&at| !damage[at..].starts_with(b"\r\n"));
+    let undone: Vec<u8> = kept.map(|at| damage[at]).collect();
+    if undone.len() % LINE_BYTES != 0 && damage.len() % CRLF_LINE_BYTES == 0 {
+        return damage.chunks(CRLF_LINE_BYTES).flat_map(|line| &line[..LINE_BYTES]).copied().collect();
+    }
+    undone
 }
 
 /// A ledger's bytes, in its file or in memory.

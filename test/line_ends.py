@@ -141,6 +141,26 @@ for ends in lf, crlf:
     expect_entries(ends(line(1)), "yn")
     expect_entries(ends(line(1).replace(b"e5", b"e#")), "dn")
 
+# So does one that's damaged in the copy, at any byte. Each line takes its turn at the ends.
+three = crlf(lines(1, 2, 3))
+harms = [(at, bytes([three[at] ^ 1])) for at in range(138)]
+for start in 0, 138, 276:
+    harms += [(start + at, byte) for at in (0, 135, 136, 137) for byte in (b"#", b"a", b" ", b"\r", b"\0")]
+    harms += [(start + 70, b"\n"), (start + 70, b"\r\n"), (start, bytes(138))]
+harms += [(100, bytes(100)), (100, bytes(200))]
+for at, junk in harms:
+    harmed = three[:at] + junk + three[at + len(junk) :]
+    outcomes = ["y" if harmed[start : start + 138] == three[start : start + 138] else "d" for start in (0, 138, 276)]
+    expect_entries(harmed, outcomes + ["n"])
+
+expect_entries(crlf(line(1))[:-1] + b"#", "dn")
+expect_entries(crlf(bytes(137) + line(2)) + bytes(138) + crlf(line(4)), "dydyn")
+assert look_up(3, crlf(line(1)) + line(3)[:-1] + b"#\n") == moved(3)
+
+# An LF line that has gained a byte isn't taken for a CRLF line that's damaged.
+expect_entries(line(1)[:-1] + b"#\n", "ddn")
+expect_entries(line(1)[:-1] + b"#\n" + lines(2, 3), "ddd")
+
 # A copy may stop at any byte.
 for size in 1, 70, 136, 137:
     expect_entries(crlf(line(1))[:size], "dn")
