@@ -149,6 +149,17 @@ test "a receipt that's cut short, or has one bit wrong, gets a no" (position: u8
   })
 }
 
+test "a receipt gets the same answer with CRLF ends, wherever a line of it is broken" (position: u8)
+    with scenarios {
+  is_cut_there = each(false, true)
+  with_sealed_batches(() => {
+    whole = receipt_of_will().replace(",", ",\n")
+    at = Int(position) % whole.size
+    receipt = "{whole[..at]}\n{if is_cut_there { "" } else { whole[at..] }}"
+    expect verify_will(receipt.replace("\n", "\r\n")) == verify_will(receipt)
+  })
+}
+
 test "a file that can't be read is a failure, and not a no" with scenarios {
   with_sealed_batches(() => {
     missing = failure(`"x": no such file or folder`)

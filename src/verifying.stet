@@ -22,11 +22,14 @@ pub LedgerUnreadable is Shown {
   fn text(self) -> LogLine { "can't read the ledger: {system.unquoted_line(@message)}" }
 }
 
-// No receipt is near this size, and a document that's given in its place may be huge.
+// No receipt is near this size, and a document that's given in its place may be huge. Each CRLF
+// counts as one byte, so the file may be twice as large.
 const max_receipt_bytes = 1 << 20
 
 spec fn was_given(receipt: Receipt) -> Bool {
-  any io.read(_, _) returned text { json.decode_strict<Receipt>(text, _, _) returned receipt }
+  any io.read(_, _) returned contents {
+    json.decode_strict<Receipt>(contents.replace("\r\n", "\n"), _, _) returned receipt
+  }
 }
 
 pub fn verify(
@@ -77,7 +80,9 @@ pub fn verify(
 
   claim before io.read(_, max_bytes) { max_bytes >= 4096 }  // The longest path's receipt fits.
   claim if succeeds and result is :not_a_receipt(_) {
-    io.read failed io.Error { reason: :too_large, .. } or json.decode_strict<Receipt> failed _
+    io.read failed io.Error { reason: :too_large, .. }
+      or json.decode_strict<Receipt> failed _
+      or any io.read(_, _) returned contents { contents.replace("\r\n", "\n").size > 4096 }
   }
 
   claim if fails {
@@ -85,10 +90,16 @@ pub fn verify(
   }
 
   hash = documents.hash_file(document)
-  text = io.read(receipt_file, max_receipt_bytes) catch io.Error { reason: :too_large, .. } {
+  contents = io.read(
+    receipt_file,
+    2 * max_receipt_bytes,
+  ) catch io.Error { reason: :too_large, .. } {
     return :not_a_receipt("it's too large")
   }
 
+  // JSON takes either line end, but a CR could change what's said to be wrong with it.
+  text = contents.replace("\r\n", "\n")
+  if text.size > max_receipt_bytes { return :not_a_receipt("it's too large") }
   receipt = json.decode_strict<Receipt>(text) catch e { return :not_a_receipt("{e}") }
   entry = find_entry(ledger_folder, receipt.entry) else return :no_such_entry(receipt.entry)
   verdict = receipt.check(hash, entry.anchor)

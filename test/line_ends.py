@@ -97,6 +97,13 @@ for document, receipt, ledger, options, answer in [
             got = verify(document, receipt_ends(receipt), ledger_ends(ledger), *options)
             assert got == answer, (got, answer, receipt_ends, ledger_ends)
 
+# Line ends change neither why a receipt is malformed, nor whether it's too large.
+for ends in lf, crlf:
+    assert verify(LEASE, ends(b'{\n "entry\n'), LEDGER) == no("that isn't a valid receipt: must be JSON, but ends too soon")
+    assert verify(WILL, ends(WILL_RECEIPT.ljust(1 << 20, b"\n")), LEDGER) == will_yes
+    for receipt in WILL_RECEIPT.ljust((1 << 20) + 1, b"\n"), b"\n" * ((1 << 20) + 1):
+        assert verify(WILL, ends(receipt), LEDGER) == no("that isn't a valid receipt: it's too large")
+
 
 def line(number):
     """An entry with the will's root, so that the will gets a yes from any that's believed."""
