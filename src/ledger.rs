@@ -115,11 +115,16 @@ fn undo_crlf(mut copy: impl BufRead) -> Result<Option<Vec<u8>>> {
         }
     }
 
-    if original.is_empty() && !pending.contains(&b'\r') {
+    if original.is_empty() && !has_sign_of_crlf(&pending) {
         return Ok(None);
     }
     original.extend(undo_crlf_in_damage(&pending));
     Ok(Some(original))
+}
+
+/// Where no line is whole, a CR only shows a CRLF copy if it's before an LF or ends the first line.
+fn has_sign_of_crlf(damage: &[u8]) -> bool {
+    damage.get(LINE_BYTES - 1) == Some(&b'\r') || damage.windows(2).any(|pair| pair == b"\r\n")
 }
 
 /// Damage that came before the copy was made fills whole lines again once each CRLF is an LF.

@@ -166,6 +166,7 @@ assert look_up(3, crlf(line(1)) + line(3)[:-1] + b"#\n") == moved(3)
 
 # An LF line that has gained a byte isn't taken for a CRLF line that's damaged.
 expect_entries(line(1)[:-1] + b"#\n", "ddn")
+expect_entries(b"0\r" + line(1)[1:], "ddn")
 expect_entries(line(1)[:-1] + b"#\n" + lines(2, 3), "ddd")
 
 # A copy may stop at any byte.
