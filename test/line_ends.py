@@ -97,6 +97,11 @@ for document, receipt, ledger, options, answer in [
             got = verify(document, receipt_ends(receipt), ledger_ends(ledger), *options)
             assert got == answer, (got, answer, receipt_ends, ledger_ends)
 
+# A document's line ends are part of what's sealed, so with others it doesn't lead to the root.
+for document, receipt in (crlf(WILL), WILL_RECEIPT), (LEASE.replace(b"\r", b""), LEASE_RECEIPT):
+    for ends in lf, crlf:
+        assert verify(document, ends(receipt), ends(LEDGER)) == no("the path stops matching at level 0 (the document)")
+
 # Line ends change neither why a receipt is malformed, nor whether it's too large.
 for ends in lf, crlf:
     assert verify(LEASE, ends(b'{\n "entry\n'), LEDGER) == no("that isn't a valid receipt: must be JSON, but ends too soon")
@@ -187,7 +192,8 @@ for ends in lf, crlf:
     assert look_up(138, ends(lines(1, *range(1, 141)))) == failure("entry 138 is damaged")
 
 # The CRs of an old copy add up to more than a line, but aren't taken for one.
-expect_entries(crlf(lines(*range(1, 301))), "yynnn", first=299)
+for count in 300, 200_000:
+    expect_entries(crlf(lines(*range(1, count + 1))), "yynnn", first=count - 1)
 
 # A lone CR isn't a line end.
 expect_entries(lines(1, 2, 3).replace(b"\n", b"\r"), "ddd")
