@@ -38,7 +38,9 @@
 - A failed sync of the ledger fails only that run. Its line stays, and the next run appends as usual, though a disk that has lost one write may lose later ones to the same block.
 - A ledger line that's torn or damaged stays, and keeps its number. Verifying against it is a failure (exit code 2), and other entries still work. A ledger that ends before the receipt's entry, as an old copy may, gives a no.
 - If an intact entry isn't on its own line, as when earlier lines or bytes have been deleted or added, nothing is sealed until the file is restored. Verifying an entry that has moved is a failure, and not a no.
-- Verify answers from a copy of the ledger with CRLF ends just as from the original, with the same failures. Damage to the copy itself, even to a line's CR or LF, fails only the lines that it touches, if it adds and removes no bytes. The exception is a wiped run of 137 lines, or a multiple of that, which can't be told from 138 that were wiped in the original, and fails the later entries too. A lone CR isn't a line end. A copy that mixes LF and CRLF may be a failure for any entry, except one that ends in LF and is at the same offset as in the original.
+- Verify answers from a copy of the ledger with CRLF ends just as from the original, with the same failures. Damage to the copy itself, even to a line's CR or LF, fails only the lines that it touches, if it adds and removes no bytes.
+- Where damage could have come before or after the ends changed, it's taken to have come before, unless only the other reading gives whole lines. So an original that has both lost an LF and gained a byte beside it can read as damaged but unmoved, and a run of exactly 137 lines that's wiped in the copy fails the later entries too.
+- A lone CR isn't a line end. A copy that mixes LF and CRLF may be a failure for any entry, except one that ends in LF and is at the same offset as in the original.
 - For seal, a line of the ledger or of .last-entry that ends in CRLF isn't intact.
 - An append fails if the ledger no longer has the entry of the run's previous batch, even if the library has restarted since. It also fails if the file has been replaced or has shrunk since the library opened it. Restore the file before sealing again.
 - Otherwise, lines that someone cuts from the ledger aren't noticed if no intact entry follows them and the output folder doesn't remember one of them. Their numbers would be used again, and published copies are the defense against that.
