@@ -1,7 +1,7 @@
 # Notes
 
 ## Open questions about the spec
-- **Should a document whose line ends changed on the way get a yes?** The ticket on line ends asks for the same answer whichever ends verify's files have. For the document, that clashes with rule 2: its bytes are what's sealed, and with other line ends they don't lead to the root. A yes would vouch for a file that was never filed, and in a scan, a PDF or a signed message those bytes aren't just layout. So rule 2 is kept, and such a document gets a no at level 0. Only the ledger and the receipt may change their line ends. To allow more, the owner would have to change rule 2, and say which documents count as text and how a yes shows that the bytes differ.
+None.
 
 ## Rules that must always hold
 1. My receipt, dated or not, replayed with my document, gives exactly the root that the ledger holds.
