@@ -1,0 +1,63 @@
+#!/usr/bin/env python3
+"""Gives the built program, $PROGRAM, a ledger's folder for its output, and the other way round."""
+import os, subprocess
+from pathlib import Path
+
+PROGRAM = os.environ["PROGRAM"]
+
+
+def write(top, files):
+    for name, text in files.items():
+        (top / name).parent.mkdir(parents=True, exist_ok=True)
+        (top / name).write_text(text)
+
+
+def files_in(top):
+    return {path: path.read_bytes() for path in top.rglob("*") if path.is_file()}
+
+
+def run(top, *arguments):
+    return subprocess.run([PROGRAM, *arguments], cwd=top, capture_output=True, text=True, timeout=50)
+
+
+def expect_refused(top, batch, ledger, out, found):
+    before = files_in(top)
+    done = run(top, "seal", batch, "--ledger", ledger, "--out", out)
+    assert (done.returncode, done.stdout) == (2, "") and files_in(top) == before, done
+    assert all(words in done.stderr for words in [*found, "--ledger", "--out", "swapped"]), done
+
+
+# The ticket's cases, with the files of an office that had sealed two batches.
+FIRST = "00000000000000000001 00000000000000000002 00000000001797267600 c6f2e9c71920d0b44f83d1ce26527f31662656e99b8bf2603300badee648eb64 7c932e37\n"
+SECOND = "00000000000000000002 00000000000000000002 00000000001797354000 1e053523fa6d12cfba4c68d5aeba527b02aa885f4594e8d1bf4e14792d2b46ed 24c92e55\n"
+LEASE_RECEIPT = '{"entry":2,"batch_size":2,"position":0,"salt":"EREREREREREREREREREREQ==","siblings":["eMIvuD1e4ZF9kWDrAu6jQ3HALj2Z4xTlgvUHZ3jUYeo="],"marks":["PcyASA=="]}\n'
+OFFICE = {
+    "tuesday/lease": "the lease\n",
+    "wednesday/permit": "the permit\n",
+    "ledger/anchors.ledger": FIRST + SECOND,
+    "issued/.last-entry": SECOND,
+    "issued/tuesday/lease.receipt": LEASE_RECEIPT,
+}
+for ledger, out, found in [
+    ("issued", "ledger", ["issued/.last-entry", "ledger/anchors.ledger"]),
+    ("issued", "fresh", ["issued/.last-entry"]),
+    ("fresh", "ledger", ["ledger/anchors.ledger"]),
+]:
+    top = Path(f"{ledger}-{out}")
+    write(top, OFFICE)
+    expect_refused(top, "wednesday", ledger, out, found)
+
+# Folders that an earlier version mixed up are refused either way round, but still serve a verifier.
+top = Path("mixed-up")
+write(top, OFFICE | {"issued/anchors.ledger": FIRST, "ledger/.last-entry": FIRST})
+expect_refused(top, "wednesday", "ledger", "issued", ["ledger/.last-entry", "issued/anchors.ledger"])
+expect_refused(top, "wednesday", "issued", "ledger", ["issued/.last-entry", "ledger/anchors.ledger"])
+done = run(top, "verify", "tuesday/lease", "issued/tuesday/lease.receipt", "--against", "ledger")
+assert done.returncode == 0, done
+
+# Only a file counts, and only directly in the folder.
+top = Path("lookalikes")
+write(top, OFFICE | {"anchors.ledger/deed": "", "ledger/.last-entry/.last-entry": "", "issued/old/anchors.ledger": FIRST})
+for batch in "anchors.ledger", "wednesday":
+    done = run(top, "seal", batch, "--ledger", "ledger", "--out", "issued")
+    assert done.returncode == 0, done
