@@ -1,6 +1,6 @@
 #!/usr/bin/env python3
 """Gives the built program, $PROGRAM, a ledger's folder for its output, and the other way round."""
-import os, subprocess
+import itertools, os, subprocess
 from pathlib import Path
 
 PROGRAM = os.environ["PROGRAM"]
@@ -61,3 +61,22 @@ write(top, OFFICE | {"anchors.ledger/deed": "", "ledger/.last-entry/.last-entry"
 for batch in "anchors.ledger", "wednesday":
     done = run(top, "seal", batch, "--ledger", "ledger", "--out", "issued")
     assert done.returncode == 0, done
+
+# Whichever folders a clerk names, run after run, no folder ever holds both a ledger and receipts.
+pairs = list(itertools.permutations("abc", 2))
+for history in itertools.product(pairs[:1], pairs, pairs):
+    top = Path("-".join(ledger + out for ledger, out in history))
+    ledger_of = {}  # each output folder that's in use, and the ledger that it serves
+    for day, (ledger, out) in enumerate(history):
+        write(top, {f"day-{day}/deed": "the deed\n"})
+        before = files_in(top)
+        done = run(top, "seal", f"day-{day}", "--ledger", ledger, "--out", out)
+        for path in top.glob("*/anchors.ledger"):
+            assert os.listdir(path.parent) == [path.name], f"{path.parent} would give verifiers more than a ledger"
+
+        changes_a_role = ledger in ledger_of or out in ledger_of.values()
+        assert ("swapped" in done.stderr) == changes_a_role, (history, done)
+        if changes_a_role or ledger_of.setdefault(out, ledger) != ledger:
+            assert done.returncode == 2 and files_in(top) == before, (history, done)
+        else:
+            assert done.returncode == 0, (history, done)
