@@ -32,6 +32,7 @@ None.
 - A batch's receipts go in a new folder in the output folder. For an undated batch, that has the batch's name. For a dated one it's DAY if the batch folder names the day, and otherwise DAY_NAME. If it exists, or DAY_NAME is longer than 255 bytes, the batch is refused before it's anchored, so receipts are never replaced. The run's earlier batches stay sealed.
 - So without `--day`, 2027/02/07 is refused after 2027/01/07, and with it, south/2027-01-07 is refused after north/2027-01-07. The second needs another name or another `--out`.
 - The ledger and output folders are created if they're missing. Each new one is private to its owner, as are any new folders above it, and one that exists keeps its permissions. Receipts follow the umask, so it's the output folder that hides them. Neither folder may hold or be inside the other, or a batch.
+- If the ledger's folder directly holds a .last-entry, or the output folder an anchors.ledger, seal exits with 2, adds and changes no file, names what it found and asks whether the two are swapped. Anything but a folder counts, even a link. A missing `--ledger` folder is still created. Verify doesn't check this.
 - Batches are sealed in the order given, and the run stops at the first that fails.
 - A run that fails or is killed after anchoring may leave an entry with no receipts, as each try with a full or read-only output folder does. If the batch has no receipt folder, seal it again for a new entry. If it has one, keep it: a folder appears only whole, even from a run that then fails, and may be another clerk's or another batch's. Lost receipts can't be made again, since the salts are kept nowhere else.
 - If the ledger library dies while the ledger is being opened, that's tried again, up to three times in all. If it dies later, the session is reopened and the anchor is sent again, also up to three times in all, and gets one entry. A library that doesn't answer a call within 60 seconds fails the run, and so does one that dies during a verify.

@@ -3,6 +3,9 @@ import glue
 import grants
 import ./receipts { Anchor, EntryNumber }
 
+// The ledger's file in its folder, as ledger.rs names it.
+pub const file_name = "anchors.ledger"
+
 // `sealed_at` is in whole seconds.
 pub data Entry { number: EntryNumber, anchor: Anchor, sealed_at: Moment }
 

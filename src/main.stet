@@ -85,6 +85,24 @@ fn check_apart(first: cli.File, second: cli.File) {
   }
 }
 
+// Returns the file's path, if it's there. A folder doesn't count, since a batch may have any name.
+fn find_file(folder: Path, name: Str) -> Text? {
+  if not io.exists(folder) { return none }
+  opened = io.Folder.open_to_read(folder)
+  stat = try opened.stat(name)
+  if stat.kind == :folder { none } else { opened.name_of(name) }
+}
+
+// Otherwise a second ledger would begin, or receipts would lie in the folder that verifiers get.
+fn check_not_swapped(ledger_folder: Path, out: Path) {
+  strays = [find_file(ledger_folder, last_entry.file_name), find_file(out, ledger.file_name)]
+  found = strays.filter_map(path => path)
+  if not found.is_empty() {
+    paths = system.unquoted_line(found.join(" and "))
+    fail error.other("found {paths}: are --ledger and --out swapped?")
+  }
+}
+
 // Returns the batch's day, and the name for its folder of receipts.
 fn day_and_name(folder: Path, choice: days.Choice?, today: Date) -> (Date?, Text) {
   claim if succeeds and result is (day, _) {
@@ -141,9 +159,10 @@ fn seal(batches: [cli.File], options: Seal) -> u8 {
   }
 
   ledger_folder = options.ledger.path()
+  out = options.out.path()
+  check_not_swapped(ledger_folder, out)
   io.make_folders(ledger_folder)
   io.sync_parent(ledger_folder)  // The runtime may have made it already, to grant it.
-  out = options.out.path()
   make_output_folder(out)
   writable_ledger = grants.writable(ledger_folder)
 

@@ -55,6 +55,12 @@ expect_refused(top, "wednesday", "issued", "ledger", ["issued/.last-entry", "led
 done = run(top, "verify", "tuesday/lease", "issued/tuesday/lease.receipt", "--against", "ledger")
 assert done.returncode == 0, done
 
+# A link counts as a file, wherever it leads.
+top = Path("linked")
+write(top, OFFICE)
+(top / "issued/anchors.ledger").symlink_to("../ledger/anchors.ledger")
+expect_refused(top, "wednesday", "ledger", "issued", ["issued/anchors.ledger"])
+
 # Only a file counts, and only directly in the folder.
 top = Path("lookalikes")
 write(top, OFFICE | {"anchors.ledger/deed": "", "ledger/.last-entry/.last-entry": "", "issued/old/anchors.ledger": FIRST})
