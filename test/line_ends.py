@@ -1,6 +1,6 @@
 #!/usr/bin/env python3
 """Runs the built program, $PROGRAM, on files whose line ends changed on the way."""
-import os, subprocess, zlib
+import itertools, os, subprocess, zlib
 from pathlib import Path
 
 PROGRAM = os.environ["PROGRAM"]
@@ -213,7 +213,7 @@ Path("batch/will").write_bytes(WILL)
 Path("out").mkdir()
 SEAL = [PROGRAM, "seal", "batch", "--ledger", "copy", "--out", "out"]
 for ledger, last_entry, message in [
-    (crlf(LEDGER), None, "entry 2 is out of place"),
+    (crlf(LEDGER), None, "CRLF"),
     (crlf(line(1)), line(1), "entry 1 is missing or changed"),
     (line(1), crlf(line(1)), "isn't exactly one intact line"),
 ]:
@@ -226,3 +226,47 @@ for ledger, last_entry, message in [
 Path("out/.last-entry").write_bytes(line(1))
 subprocess.run(SEAL, check=True, capture_output=True, timeout=60)
 assert all(b"\r" not in path.read_bytes() for path in [COPY, Path("out/.last-entry"), Path("out/batch/will.receipt")])
+
+outs = (f"out-{n}" for n in itertools.count())
+
+
+def seal_into(ledger):
+    """Seals with a new output folder. Returns the run, and the ledger as it left it."""
+    COPY.write_bytes(ledger)
+    done = subprocess.run([*SEAL[:-1], next(outs)], capture_output=True, text=True, timeout=60)
+    return done, COPY.read_bytes()
+
+
+# Seal refuses a CRLF copy, however short, damaged or torn. The first is the ticket's.
+DEED_LEDGER = b"00000000000000000001 00000000000000000002 00000000001797267600 c6f2e9c71920d0b44f83d1ce26527f31662656e99b8bf2603300badee648eb64 7c932e37\r\n"
+DEED_RECEIPT = b'{"entry":1,"batch_size":2,"position":0,"salt":"AQEBAQEBAQEBAQEBAQEBAQ==","siblings":["X2CIeWZPVFFm3PDTanBC/ZolfW851KYSJiBJ/Iq2aOY="],"marks":["TWe/Wg=="]}\n'
+assert verify(b"the deed\n", DEED_RECEIPT, DEED_LEDGER) == yes("position 0 of 2 in entry 1, sealed at 2026-12-14T17:00:00.000Z")
+spoiled = line(1).replace(b"e5", b"e#")
+for ledger in [
+    DEED_LEDGER,
+    crlf(spoiled),
+    crlf(spoiled + line(2)),
+    crlf(line(1)[:70].ljust(136) + b"\n"),
+    crlf(line(1))[:-1],
+    crlf(line(1))[:70] + b"\n" + crlf(line(1))[71:],
+    crlf(line(1)) + line(2)[:70],
+    crlf(lines(1, 2))[:-1],
+    crlf(line(1)) + b" " * 135 + b"\n",  # padded by an earlier version, which was then killed
+]:
+    done, after = seal_into(ledger)
+    assert (done.returncode, done.stdout, after) == (2, "", ledger) and "CRLF" in done.stderr, (ledger, done)
+
+# It takes an LF ledger that has a stray CR, and a mixed one in which nothing has moved.
+for ledger, number in [
+    (line(1)[:70] + b"\r" + line(1)[71:], 2),
+    (line(1)[:70] + b"\r\n" + line(1)[72:], 2),
+    (line(1)[:-2] + b"\r\n" + line(2), 3),
+    (line(1)[:-1] + b"\r" + line(2), 3),
+    (line(1) + crlf(line(2)), 4),
+    (crlf(line(1)) + b" " * 135 + b"\n" + line(3), 4),
+]:
+    done, after = seal_into(ledger)
+    assert done.returncode == 0 and f"entry {number}," in done.stdout and after.startswith(ledger), (ledger, done)
+
+done, after = seal_into(crlf(line(1)) + lines(2, 3))
+assert done.returncode == 2 and "entry 2 is out of place" in done.stderr, done
