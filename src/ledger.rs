@@ -11,7 +11,7 @@
 //!
 //! Lines end in LF. Only `find` also takes a copy whose ends have become CRLF, by turning them back
 //! in memory. It can't just count longer lines, since damage may have added or removed an LF before
-//! the copy was made.
+//! the copy was made. Nothing is appended to such a copy, since one LF line would make it a mixed one.
 
 // stet writes this module, which has the types of ledger.stet.
 mod stet;
@@ -19,7 +19,7 @@ mod stet;
 use std::collections::HashMap;
 use std::error::Error;
 use std::fs::{self, File, OpenOptions};
-use std::io::{self, BufRead, BufReader, ErrorKind, Read, Write};
+use std::io::{self, BufRead, BufReader, ErrorKind, Read, Seek, Write};
 use std::ops::RangeInclusive;
 use std::os::unix::fs::{FileExt, MetadataExt};
 use std::path::{Path, PathBuf};
@@ -78,12 +78,15 @@ pub fn find(folder: &str, number: i64) -> Result<Option<Entry>> {
     let found = find_in(&file, size, number);
 
     // An intact LF line in its place counts, whatever the other lines end in.
-    if !matches!(found, Ok(Some(_)))
-        && let Some(original) = undo_crlf(BufReader::new(file.take(size)))?
-    {
-        return find_in(&original, original.len() as u64, number);
+    if matches!(found, Ok(Some(_))) {
+        return found;
     }
-    found
+
+    match line_ends(&file, size)? {
+        LineEnds::Lf => found,
+        LineEnds::Crlf { original } => find_in(&original, original.len() as u64, number),
+        LineEnds::Mixed => Err("it mixes LF and CRLF line ends".into()),
+    }
 }
 
 fn find_in(ledger: &impl Source, size: u64, number: i64) -> Result<Option<Entry>> {
@@ -97,9 +100,18 @@ fn find_in(ledger: &impl Source, size: u64, number: i64) -> Result<Option<Entry>
     entry.map(Some).ok_or_else(|| format!("entry {number} is damaged").into())
 }
 
-/// Returns the ledger that a copy with CRLF ends was made from. For a ledger with LF ends it returns
-/// none, and reads no further than the first intact line.
-fn undo_crlf(mut copy: impl BufRead) -> Result<Option<Vec<u8>>> {
+/// How a file's lines end, up to its first intact LF line.
+enum LineEnds {
+    Lf,
+    /// `original` is the ledger that the copy was made from.
+    Crlf { original: Vec<u8> },
+    Mixed,
+}
+
+/// This reads no further than the first intact LF line.
+fn line_ends(mut file: &File, size: u64) -> Result<LineEnds> {
+    file.rewind()?;
+    let mut copy = BufReader::new(file.take(size));
     let mut original = Vec::new();
     let mut pending = Vec::new(); // What has been read since the last whole CRLF line.
     while copy.read_until(b'\n', &mut pending)? > 0 {
@@ -111,20 +123,24 @@ fn undo_crlf(mut copy: impl BufRead) -> Result<Option<Vec<u8>>> {
             original.push(b'\n');
             pending.clear();
         } else if pending.last_chunk::<LINE_BYTES>().is_some_and(|line| parse_line(line).is_some()) {
-            return if original.is_empty() { Ok(None) } else { Err("it mixes LF and CRLF line ends".into()) };
+            return Ok(if original.is_empty() { LineEnds::Lf } else { LineEnds::Mixed });
         }
     }
 
     if original.is_empty() && !has_sign_of_crlf(&pending) {
-        return Ok(None);
+        return Ok(LineEnds::Lf);
     }
     original.extend(undo_crlf_in_damage(&pending));
-    Ok(Some(original))
+    Ok(LineEnds::Crlf { original })
 }
 
-/// Where no line is whole, a CR only shows a CRLF copy if it's before an LF or ends the first line.
+/// Where no line is whole, the first line's end decides. If that's damaged too, any CRLF does.
 fn has_sign_of_crlf(damage: &[u8]) -> bool {
-    damage.get(LINE_BYTES - 1) == Some(&b'\r') || damage.windows(2).any(|pair| pair == b"\r\n")
+    match damage.get(LINE_BYTES - 2..LINE_BYTES) {
+        Some([_, b'\r'] | b"\r\n") => true,
+        Some([_, b'\n']) => false,
+        _ => damage.windows(2).any(|pair| pair == b"\r\n"),
+    }
 }
 
 /// Damage that came before the copy was made fills whole lines again once each CRLF is an LF.
@@ -167,6 +183,10 @@ impl Log {
     fn append(&mut self, anchor: &Anchor, now: SystemTime, known: [Option<&Entry>; 2]) -> Result<Entry> {
         for entry in known.into_iter().flatten() {
             check_has(&self.path, entry).map_err(|error| format!("{LOST_ENTRIES}: {error}"))?;
+        }
+
+        if let LineEnds::Crlf { .. } = line_ends(&self.file, self.file.metadata()?.len())? {
+            return Err("it's a copy with CRLF line ends, which is only for verifying: seal into the original".into());
         }
 
         self.catch_up()?;

@@ -21,7 +21,8 @@ pub port Ledger {
   // Returns the anchor's entry once that's safely on disk. An anchor that's there already keeps the
   // entry that it has, so a call whose answer was lost can be made again. It fails, and adds
   // nothing, if the ledger no longer has `previous`, which is the run's last entry, or `recorded`,
-  // which is the output folder's. An earlier session may have confirmed either.
+  // which is the output folder's. An earlier session may have confirmed either. It does the same
+  // for a copy whose lines end in CRLF.
   Session.append(self, anchor: Anchor, now: Moment, previous: Entry?, recorded: Entry?) within 60s
     -> ok(Entry) | failed(glue.LibraryError)
 

@@ -87,7 +87,8 @@ for case, edited in enumerate(edits):
     rewrite(edited)
     clerk = start_seal(f"edited-{case}")
     errors = clerk.communicate(timeout=60)[1]
-    assert clerk.returncode == 2 and "is out of place" in errors, (case, errors)
+    reason = "CRLF" if edited.endswith(b"\r\n") else "is out of place"
+    assert clerk.returncode == 2 and reason in errors, (case, errors)
     assert LEDGER.read_bytes() == edited and not Path(f"out/edited-{case}").exists(), case
 
 # A copy that has lost its first line still has entry 6, unlike one that's only old.
