@@ -1,0 +1,61 @@
+#!/usr/bin/env python3
+"""Stops one clerk's run of the built program, $PROGRAM, and has a clerk with another login go on.
+
+Both are really root. The first one's files are given another owner, and the runs have none of
+root's privileges, so that only their group lets the second clerk in.
+"""
+import os, shutil, subprocess, sys
+from pathlib import Path
+
+PROGRAM = os.environ["PROGRAM"]
+UNPRIVILEGED = ["setpriv", "--bounding-set=-all", "--inh-caps=-all"]
+RECEIPTS = ["box/will.receipt", "deed.receipt"]
+
+Path("probe").touch()
+needs = [["strace", "-o", os.devnull, "true"], [*UNPRIVILEGED, "true"], ["chown", "1000", "probe"]]
+if os.getuid() != 0 or not all(shutil.which(command[0]) and subprocess.run(command).returncode == 0 for command in needs):
+    Path(os.environ["SKIP_FILE"]).write_text("it needs root, strace and setpriv")
+    sys.exit()
+
+os.umask(0o002)
+Path("mon/box").mkdir(parents=True)
+Path("mon/box/will").write_text("the will\n")
+Path("mon/deed").write_text("the deed\n")
+
+
+class Office:
+    """A ledger and an output folder that clerks share."""
+
+    def __init__(self, name):
+        self.top = Path(name)
+        self.ledger, self.out = self.top / "ledger", self.top / "out"
+        for folder in self.ledger, self.out:
+            folder.mkdir(parents=True)
+            folder.chmod(0o2775)
+
+    def seal(self, *wrapper):
+        command = [*wrapper, *UNPRIVILEGED, PROGRAM, "seal", "mon", "--ledger", self.ledger, "--out", self.out]
+        return subprocess.run(command, capture_output=True, text=True, timeout=50)
+
+    def stop_a_seal(self, call, count):
+        """Presses Ctrl-C at a run's nth such call, and gives what it left to another login."""
+        self.seal("strace", "-o", self.top / "trace", "-e", f"inject={call}:signal=INT:when={count}")
+        subprocess.run(["chown", "-R", "1000", self.ledger, self.out], check=True)
+
+    def expect_receipts(self):
+        folder = self.out / "mon"
+        assert sorted(str(path.relative_to(folder)) for path in folder.rglob("*") if path.is_file()) == RECEIPTS
+        for receipt in RECEIPTS:
+            files = [Path("mon", receipt).with_suffix(""), folder / receipt]
+            subprocess.run([*UNPRIVILEGED, PROGRAM, "verify", *files, "--against", self.ledger], check=True, capture_output=True)
+
+
+# The first clerk is stopped at the first receipt, and the second's first try seals the batch.
+office = Office("ticket")
+office.stop_a_seal("pwrite64", 2)
+left = sorted(os.listdir(office.out))
+assert left == [".last-entry", ".partial-tree-of-mon"], left
+retry = office.seal()
+assert (retry.returncode, retry.stderr) == (0, "") and "entry 2," in retry.stdout, retry
+assert sorted(os.listdir(office.out)) == [*left, "mon"]
+office.expect_receipts()
