@@ -1,4 +1,5 @@
 // These tests use the real ledger library, and a fake disk for the documents and receipts.
+import file_details
 import glue
 import grants
 import json
@@ -135,6 +136,30 @@ test "a full disk leaves no receipts, and the batch can be sealed again" {
   Fs.free_bytes = 1_000_000
   _ = seal(edit session, ledger_folder, "day", none, ".", "out", none)
   expect_good_receipts(2)
+}
+
+type Leftover = own_folder | others_folder | file | broken_link
+
+fn leave(leftover: Leftover) {
+  path: Path = ".partial-tree-of-out"
+  match leftover {
+    :own_folder | :others_folder => io.make_private_folders(path)
+    :file => io.save(path, "")
+    :broken_link => file_details.make_symlink("gone", path)
+  }
+
+  if leftover is :others_folder { file_details.chown(path, 1000, none) }
+}
+
+test "whatever an unfinished save has left, a batch that's anchored gets its receipts" {
+  leftover = each(Leftover.all)
+  leave(leftover)
+  expect seal_day().number == 1
+  expect_good_receipts(1)
+
+  // Nothing of another's is removed, and nothing more is left.
+  left = io.list_names(".").filter(name => name is not ".last-entry" | "day" | "out")
+  expect left.join(" ") == if leftover is :own_folder { "" } else { ".partial-tree-of-out" }
 }
 
 test "a name that marks an unfinished save is refused before anything is anchored" {

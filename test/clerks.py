@@ -4,7 +4,7 @@
 Both are really root. The first one's files are given another owner, and the runs have none of
 root's privileges, so that only their group lets the second clerk in.
 """
-import os, shutil, subprocess, sys
+import itertools, os, shutil, subprocess, sys
 from pathlib import Path
 
 PROGRAM = os.environ["PROGRAM"]
@@ -38,9 +38,16 @@ class Office:
         return subprocess.run(command, capture_output=True, text=True, timeout=50)
 
     def stop_a_seal(self, call, count):
-        """Presses Ctrl-C at a run's nth such call, and gives what it left to another login."""
-        self.seal("strace", "-o", self.top / "trace", "-e", f"inject={call}:signal=INT:when={count}")
+        """Presses Ctrl-C at a run's nth such call. Returns false if it made fewer."""
+        trace = self.top / "trace"
+        self.seal("strace", "-o", trace, "-e", f"trace={call}", "-e", f"inject={call}:signal=INT:when={count}")
+        return "killed by SIGINT" in trace.read_text()
+
+    def change_clerks(self):
         subprocess.run(["chown", "-R", "1000", self.ledger, self.out], check=True)
+
+    def entry_count(self):
+        return len((self.ledger / "anchors.ledger").read_text().splitlines())
 
     def expect_receipts(self):
         folder = self.out / "mon"
@@ -52,10 +59,36 @@ class Office:
 
 # The first clerk is stopped at the first receipt, and the second's first try seals the batch.
 office = Office("ticket")
-office.stop_a_seal("pwrite64", 2)
+assert office.stop_a_seal("pwrite64", 2)
+office.change_clerks()
 left = sorted(os.listdir(office.out))
 assert left == [".last-entry", ".partial-tree-of-mon"], left
 retry = office.seal()
 assert (retry.returncode, retry.stderr) == (0, "") and "entry 2," in retry.stdout, retry
 assert sorted(os.listdir(office.out)) == [*left, "mon"]
 office.expect_receipts()
+
+
+def stop_and_retry(office, call, count, is_second_stop, changes_clerks):
+    """Returns false if the run made too few calls to be stopped."""
+    if is_second_stop:
+        assert office.stop_a_seal("pwrite64", 2)
+        office.change_clerks()
+    was_stopped = office.stop_a_seal(call, count)
+    if changes_clerks:
+        office.change_clerks()
+
+    if not (office.out / "mon").exists():
+        retry = office.seal()
+        assert retry.returncode == 0 and f"entry {office.entry_count()}," in retry.stdout, (office.top, retry.stderr)
+    office.expect_receipts()
+    return was_stopped
+
+
+# Wherever a run or its retry is stopped, the batch has all of its receipts, or gets them from the
+# next try, whoever makes it.
+calls = ["flock", "pwrite64", "fsync", "/^rename", "mkdirat", "unlinkat"]
+for call, *how in itertools.product(calls, [False, True], [False, True]):
+    name = "-".join(map(str, [call.strip("/^"), *how]))
+    stops = next(n for n in itertools.count() if not stop_and_retry(Office(f"{name}-{n + 1}"), call, n + 1, *how))
+    assert stops > 0, f"no run made the call {call}"
