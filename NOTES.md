@@ -36,6 +36,7 @@ None.
 - If the ledger's folder directly holds a .last-entry, or the output folder an anchors.ledger, seal exits with 2, adds and changes no file, names what it found and asks whether the two are swapped. Anything but a folder counts, even a link. A missing `--ledger` folder is still created. Verify doesn't check this.
 - Batches are sealed in the order given, and the run stops at the first that fails.
 - A run that fails or is killed after anchoring may leave an entry with no receipts, as each try with a full or read-only output folder does. If the batch has no receipt folder, seal it again for a new entry. If it has one, keep it: a folder appears only whole, even from a run that then fails, and may be another clerk's or another batch's. Lost receipts can't be made again, since the salts are kept nowhere else.
+- A run that's stopped while it saves receipts may leave a hidden folder in the output folder, whose name begins with .partial-tree-of- or .receipts-for-. It blocks nobody: the next try seals the batch, under any login, and leaves another clerk's hidden folder alone. Its owner can remove it when no seal is running. Of clerks who seal one batch at once, the first to finish saving gets the receipt folder.
 - If the ledger library dies while the ledger is being opened, that's tried again, up to three times in all. If it dies later, the session is reopened and the anchor is sent again, also up to three times in all, and gets one entry. A library that doesn't answer a call within 60 seconds fails the run, and so does one that dies during a verify.
 - A failed sync of the ledger fails only that run. Its line stays, and the next run appends as usual, though a disk that has lost one write may lose later ones to the same block.
 - A ledger line that's torn or damaged stays, and keeps its number. Verifying against it is a failure (exit code 2), and other entries still work. A ledger that ends before the receipt's entry, as an old copy may, gives a no.

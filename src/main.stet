@@ -15,7 +15,7 @@ import ./sealing
 import ./verifying
 
 // No receipt is written before the ledger confirms its root's entry, and each names that entry.
-claim before sealing.save_receipts(batch, entry, _) {
+claim before sealing.save_receipts(batch, entry, _, _) {
   entry.anchor == batch.anchor() and Ledger.append returned :ok(entry)
 }
 
@@ -28,7 +28,7 @@ claim before Batch.receipt(batch, _, number) {
 // An output folder only records an entry that's confirmed, so a kill can't leave it ahead of the
 // ledger. And it has no receipts that it hasn't recorded.
 claim before last_entry.save(_, entry) { Ledger.append returned :ok(entry) }
-claim before sealing.save_receipts(_, entry, _) { last_entry.save(_, entry) returned _ }
+claim before sealing.save_receipts(_, entry, _, _) { last_entry.save(_, entry) returned _ }
 
 claim never uses files except [
   files.read,

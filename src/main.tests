@@ -309,9 +309,14 @@ fn all_verify() -> Bool {
   monday.all(name => run_command("verify {name} R/{name}.receipt --against L").exit_code == 0)
 }
 
+// Like another clerk's stopped run, this takes the place where mon's receipts are usually built.
+fn obstruct_saving() { write_file("R/.partial-tree-of-mon", "") }
+
 // The faults reach the documents and receipts. The ledger's own file is in test/ledger.py.
 test "after any crash or disk fault, a batch has all of its receipts or none" with scenarios {
+  is_obstructed = each(false, true)
   with_two_batches(() => {
+    if is_obstructed { obstruct_saving() }
     run = simulate(() => run_command("seal mon --ledger L --out R"))
     expect receipt_count() is 0 | 3
 
@@ -352,10 +357,16 @@ test "clerks who share an output folder leave it with the newest entry" with sce
 }
 
 test "of two clerks who seal one batch at once, one succeeds" with scenarios {
+  is_obstructed = each(false, true)
   with_two_batches(() => {
+    if is_obstructed { obstruct_saving() }
     clerks = List.filled_by(2, _ => start_command("seal mon --ledger L --out R"))
     expect clerks.filter_map(clerk => clerk.wait_for_exit(5m)).sorted() == [0, 2]
     expect all_verify()
+
+    // The other leaves no receipts anywhere.
+    names = scenarios.main_host().edit_disk(disk => disk.files.keys())
+    expect names.count(name => name.ends_with(".receipt")) == 3
   })
 }
 

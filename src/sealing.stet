@@ -1,4 +1,6 @@
 // Anchors a batch in the ledger, and then saves its receipts.
+import codec
+import error
 import file_trees
 import grants
 import io
@@ -100,11 +102,14 @@ pub fn seal(
 ) -> Entry {
   claim before Ledger.append(previous: sent) { sent == previous }
   claim if succeeds {
-    save_receipts(_, result, receipt_folder(out, name)) returned _
+    save_receipts(_, result, out, receipt_folder(out, name)) returned _
   }
 
-  claim before save_receipts(batch, _, _) { documents.read_batch(folder) returned batch.documents }
-  claim before save_receipts(batch, _, _) { batch.day == day }
+  claim before save_receipts(batch, _, _, _) {
+    documents.read_batch(folder) returned batch.documents
+  }
+
+  claim before save_receipts(batch, _, _, _) { batch.day == day }
 
   // The entry is looked for and recorded in the folder that gets the receipts.
   claim before last_entry.load(opened) { io.Folder.open_to_edit(out) returned opened }
@@ -129,8 +134,11 @@ pub fn seal(
   check_receipt_names(batch.documents.map(document => document.name[..]))
 
   entry = confirm_and_record(edit session, ledger_folder, batch.anchor(), previous, out)
-  save_receipts(batch, entry, to) catch e {
-    fail SealError.receipts_unsaved(entry.number, e.operator_message())
+  save_receipts(batch, entry, out, to) catch e {
+    fail SealError.receipts_unsaved(entry.number, match e {
+      error.Error(failure) => failure.operator_message()
+      io.Error(failure) => failure.unquoted()
+    })
   }
 
   entry
@@ -217,9 +225,32 @@ fn confirm(
   fail SealError.keeps_stopping
 }
 
+// A folder is built in a private one that's named for it. Another clerk's stopped run may have left
+// that behind, and it can't be opened, removed or told from one that's in use. So the receipts are
+// then saved under a name that no other run has, and renamed.
+fn save_receipts(batch: Batch, entry: Entry, out: Path, to: Path) {
+  claim if succeeds {
+    save_folder(_, entry, to) returned _ or io.rename_new(_, to, _) returned _
+  }
+
+  // Only a whole folder gets the name, and nothing is replaced or removed but this call's own.
+  claim before io.rename_new(from, _, _) { save_folder(_, entry, from) returned _ }
+  claim before io.remove_tree(path, _) { save_folder(_, entry, path) returned _ }
+  claim never uses files except [save_folder, io.rename_new, io.remove_tree]
+
+  save_folder(batch, entry, to) catch error.Error { code: "busy" | "denied", .. } {
+    spare = receipt_folder(out, ".receipts-for-{codec.hex(entry.anchor.root)}")
+    save_folder(batch, entry, spare)
+    io.rename_new(spare, to) catch e {
+      io.remove_tree(spare)
+      fail e
+    }
+  }
+}
+
 // The folder appears whole or not at all. It mirrors the batch, so the limits that guard against a
 // hostile archive are lifted.
-fn save_receipts(batch: Batch, entry: Entry, to: Path) {
+fn save_folder(batch: Batch, entry: Entry, to: Path) {
   options = system.TreeOptions {
     max_total_bytes: Size.largest(),
     max_entries: Size.largest(),

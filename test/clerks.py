@@ -5,6 +5,7 @@ Both are really root. The first one's files are given another owner, and the run
 root's privileges, so that only their group lets the second clerk in.
 """
 import itertools, os, shutil, subprocess, sys
+from concurrent.futures import ThreadPoolExecutor
 from pathlib import Path
 
 PROGRAM = os.environ["PROGRAM"]
@@ -67,6 +68,17 @@ retry = office.seal()
 assert (retry.returncode, retry.stderr) == (0, "") and "entry 2," in retry.stdout, retry
 assert sorted(os.listdir(office.out)) == [*left, "mon"]
 office.expect_receipts()
+
+# Of several clerks who retry at once, one seals it, and the others leave nothing behind.
+for n in range(5):
+    office = Office(f"at-once-{n}")
+    assert office.stop_a_seal("pwrite64", 2)
+    office.change_clerks()
+    with ThreadPoolExecutor(4) as pool:
+        retries = list(pool.map(lambda _: office.seal(), range(4)))
+    assert sorted(retry.returncode for retry in retries) == [0, 2, 2, 2], retries
+    assert sorted(os.listdir(office.out)) == [*left, "mon"]
+    office.expect_receipts()
 
 
 def stop_and_retry(office, call, count, is_second_stop, changes_clerks):
