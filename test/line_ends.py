@@ -75,6 +75,8 @@ def moved(number):
     return failure(f"entry {number} is out of place: the file has been edited")
 
 
+NO_INTACT_ENTRY = failure("it has no intact entry, so get a fresh copy")
+
 # The ticket's cases and the other kinds of no, with each file changed or not.
 will_yes = yes("position 1 of 2 in entry 1, sealed at 2026-12-17T17:00:00.000Z")
 lease_yes = yes("position 1 of 3 in entry 3, day 2026-12-21, sealed at 2026-12-21T17:00:00.000Z")
@@ -125,12 +127,13 @@ def look_up(number, ledger):
 
 
 def expect_entries(ledger, outcomes, first=1):
-    """Each letter is for one entry: y for a yes, d for damaged and n for no such entry."""
+    """Each letter is for one entry: y for a yes, d for damaged, n for no such entry and e for none at all."""
     for number, outcome in enumerate(outcomes, first):
         assert look_up(number, ledger) == {
             "y": yes(f"position 1 of 2 in entry {number}, sealed at 2026-12-17T17:00:00.000Z"),
             "d": failure(f"entry {number} is damaged"),
             "n": no(f"this ledger has no entry {number}"),
+            "e": NO_INTACT_ENTRY,
         }[outcome], (number, outcomes, ledger)
 
 
@@ -151,7 +154,7 @@ for harm in [
 
 for ends in lf, crlf:
     expect_entries(ends(line(1)), "yn")
-    expect_entries(ends(line(1).replace(b"e5", b"e#")), "dn")
+    expect_entries(ends(line(1).replace(b"e5", b"e#")), "de")
 
 # So does one that's damaged in the copy, at any byte. Each line takes its turn at the ends.
 three = crlf(lines(1, 2, 3))
@@ -165,19 +168,28 @@ for at, junk in harms:
     outcomes = ["y" if harmed[start : start + 138] == three[start : start + 138] else "d" for start in (0, 138, 276)]
     expect_entries(harmed, outcomes + ["n"])
 
-expect_entries(crlf(line(1))[:-1] + b"#", "dn")
+expect_entries(crlf(line(1))[:-1] + b"#", "de")
 expect_entries(crlf(bytes(137) + line(2)) + bytes(138) + crlf(line(4)), "dydyn")
 assert look_up(3, crlf(line(1)) + line(3)[:-1] + b"#\n") == moved(3)
 
 # An LF line that has gained a byte isn't taken for a CRLF line that's damaged.
-expect_entries(line(1)[:-1] + b"#\n", "ddn")
-expect_entries(b"0\r" + line(1)[1:], "ddn")
+expect_entries(line(1)[:-1] + b"#\n", "dde")
+expect_entries(b"0\r" + line(1)[1:], "dde")
 expect_entries(line(1)[:-1] + b"#\n" + lines(2, 3), "ddd")
 
 # A copy may stop at any byte.
 for size in 1, 70, 136, 137:
-    expect_entries(crlf(line(1))[:size], "dn")
+    expect_entries(crlf(line(1))[:size], "de")
     expect_entries(crlf(lines(1, 2)) + crlf(line(3))[:size], "yydn")
+
+# A failed download is a failure, and not a no. The first two are the ticket's.
+SECOND_RECEIPT = b'{"entry":2,"batch_size":2,"position":0,"salt":"EREREREREREREREREREREQ==","siblings":["eMIvuD1e4ZF9kWDrAu6jQ3HALj2Z4xTlgvUHZ3jUYeo="],"marks":["PcyASA=="]}\n'
+for ends in lf, crlf:
+    for download in b"", b"<html>404 Not Found</html>\n":
+        assert verify(b"the lease\n", SECOND_RECEIPT, ends(download)) == NO_INTACT_ENTRY
+
+    expect_entries(ends(b""), "ee")
+    expect_entries(ends(b"<p>Try again later</p>\n" * 10), "dde")
 
 # Moved entries are failures, even where the extra CRs put one at its usual offset.
 for ends in lf, crlf:
@@ -256,8 +268,11 @@ for ledger in [
     done, after = seal_into(ledger)
     assert (done.returncode, done.stdout, after) == (2, "", ledger) and "CRLF" in done.stderr, (ledger, done)
 
-# It takes an LF ledger that has a stray CR, and a mixed one in which nothing has moved.
+# It takes an LF ledger that's empty, torn or has a stray CR, and a mixed one in which nothing has moved.
 for ledger, number in [
+    (b"", 1),
+    (line(1)[:70], 2),
+    (line(1)[:-1], 2),
     (line(1)[:70] + b"\r" + line(1)[71:], 2),
     (line(1)[:70] + b"\r\n" + line(1)[72:], 2),
     (line(1)[:-2] + b"\r\n" + line(2), 3),
