@@ -65,3 +65,41 @@ for seed in range(300):
     outcomes.add((sealing.returncode, bool(yeses)))
 
 assert outcomes == set(itertools.product([0, 2], [False, True])), outcomes
+
+
+def draw_lines(draw):
+    """Returns a ledger, and for each line the number of the intact entry that's on it, if any."""
+    ledger, entries = b"", []
+    for number in range(1, draw.randrange(5) + 1):
+        text, entry = draw.choice([
+            (line(number), number),
+            (line(number), number),
+            (line(number)[:100] + b"#" + line(number)[101:], None),
+            (line(number)[: draw.randrange(136)].ljust(136) + b"\n", None),
+            (bytes(137), None),
+        ])
+        ledger += text
+        entries.append(entry)
+
+    if tail := draw.choice([b"", b"", line(len(entries) + 1)[:70], b"<html>404 Not Found</html>\n"]):
+        return ledger + tail, [*entries, None]
+    return ledger, entries
+
+
+def expected(entries, number):
+    """The exit code, and words that the answer has."""
+    if number <= len(entries):
+        return (0, "yes: ") if entries[number - 1] == number else (2, f"entry {number} is damaged")
+    if not any(entries):
+        return 2, "no intact entry"
+    return 1, f"no: this ledger has no entry {number}\n"
+
+
+# I'm only told that a ledger has no such entry if it has intact entries, and ends before mine.
+for seed in range(100):
+    ledger, entries = draw_lines(random.Random(seed))
+    for copy in ledger, crlf(ledger):
+        COPY.write_bytes(copy)
+        for number in NUMBERS:
+            done, (code, words) = verify(number), expected(entries, number)
+            assert done.returncode == code and words in done.stdout + done.stderr, (seed, entries, done.stdout, done.stderr)
