@@ -39,7 +39,7 @@ None.
 - A run that's stopped while it saves receipts may leave a hidden folder in the output folder, whose name begins with .partial-tree-of- or .receipts-for-. It blocks nobody: the next try seals the batch, under any login, and leaves another clerk's hidden folder alone. Its owner can remove it when no seal is running. Of clerks who seal one batch at once, the first to finish saving gets the receipt folder.
 - If the ledger library dies while the ledger is being opened, that's tried again, up to three times in all. If it dies later, the session is reopened and the anchor is sent again, also up to three times in all, and gets one entry. A library that doesn't answer a call within 60 seconds fails the run, and so does one that dies during a verify.
 - A failed sync of the ledger fails only that run. Its line stays, and the next run appends as usual, though a disk that has lost one write may lose later ones to the same block.
-- A ledger line that's torn or damaged stays, and keeps its number. Verifying against it is a failure (exit code 2), and other entries still work. A ledger that ends before the receipt's entry, as an old copy may, gives a no.
+- A ledger line that's torn or damaged stays, and keeps its number. Verifying against it is a failure (exit code 2), and other entries still work. A ledger that ends before the receipt's entry, as an old copy may, gives a no. But if it has no intact entry at all, as when it's empty or an error page, that's a failure. Seal takes such a ledger, unless it's a CRLF copy.
 - If an intact entry isn't on its own line, as when earlier lines or bytes have been deleted or added, nothing is sealed until the file is restored. Verifying an entry that has moved is a failure, and not a no.
 - Verify answers from a copy of the ledger with CRLF ends just as from the original, with the same failures. Damage to the copy itself, even to a line's CR or LF, fails only the lines that it touches, if it adds and removes no bytes.
 - Where damage could have come before or after the ends changed, it's taken to have come before, unless only the other reading gives whole lines. So an original that has both lost an LF and gained a byte beside it can read as damaged but unmoved, and a run of exactly 137 lines that's wiped in the copy fails the later entries too.

@@ -303,16 +303,17 @@ fn check_no_moved_entry(file: &impl Source, start: u64, size: u64) -> Result<()>
     Ok(())
 }
 
-/// A ledger that has lost earlier lines is too short for entries that it still has.
+/// A ledger that has lost earlier lines is too short for entries that it still has, and a file with
+/// no intact entry may be no ledger at all.
 fn check_last_entry_is_in_place(file: &impl Source, size: u64) -> Result<()> {
     for index in (0..size.div_ceil(LINE_BYTES as u64)).rev() {
         let start = index * LINE_BYTES as u64;
         if read_entry(file, start)?.is_some() {
-            break;
+            return Ok(());
         }
         check_no_moved_entry(file, start, size)?;
     }
-    Ok(())
+    Err("it has no intact entry, so get a fresh copy".into())
 }
 
 fn format_line(entry: &Entry) -> String {

@@ -166,7 +166,7 @@ harms += [(100, bytes(100)), (100, bytes(200))]
 for at, junk in harms:
     harmed = three[:at] + junk + three[at + len(junk) :]
     outcomes = ["y" if harmed[start : start + 138] == three[start : start + 138] else "d" for start in (0, 138, 276)]
-    expect_entries(harmed, outcomes + ["n"])
+    expect_entries(harmed, outcomes + ["n" if "y" in outcomes else "e"])
 
 expect_entries(crlf(line(1))[:-1] + b"#", "de")
 expect_entries(crlf(bytes(137) + line(2)) + bytes(138) + crlf(line(4)), "dydyn")

@@ -57,7 +57,7 @@ assert office.ledger.read_bytes() == backup
 expect_lost(office.seal("tuesday"), 2)  # This matters more than that it has receipts already.
 shutil.rmtree(office.ledger.parent)
 expect_lost(office.seal("wednesday"), 2)
-assert not office.ledger.exists(), "an empty ledger would give every receipt a no"
+assert not office.ledger.exists(), "an empty ledger was begun in its place"
 office.ledger.write_bytes(intact)
 expect_lost(office.seal("wednesday", ledger="legder"), 2)
 
