@@ -197,11 +197,26 @@ for ends in lf, crlf:
         expect_entries(ends(edited), "d", first=2)
         assert look_up(9, ends(edited)) == moved(3), edited
 
-    expect_entries(ends(lines(2, 1, 3)), "ddyn")
+    expect_entries(ends(lines(2, 1, 3)), "ddy")
+    assert look_up(4, ends(lines(2, 1, 3))) == moved(1)
     assert look_up(9, ends(lines(1, 2)[1:])) == moved(2)
     assert look_up(3, ends(lines(2, 3)[:-1])) == moved(3)
     assert look_up(139, ends(lines(*range(2, 141)))) == failure("entry 139 is damaged")
     assert look_up(138, ends(lines(1, *range(1, 141)))) == failure("entry 138 is damaged")
+
+# So is one that has moved up, though the last line is in its place. The first is the ticket's.
+MOVED_UP = b"""\
+00000000000000000001 00000000000000000002 00000000001797267600 c6f2e9c71920d0b44f83d1ce26527f31662656e99b8bf2603300badee648eb64 7c932e37
+00000000000000000004 00000000000000000002 00000000001797526800 b6f9a2f5c57467206d03e1f272422aff12d2fc0ab27262a02fccd1b0c030f230 6340da12
+00000000000000000003 00000000000000000002 00000000001797440400 927f06630240b49d14a3a384af324b6b0f51e329e58d5c04ef4165e41ec37433 6a46ab06
+"""
+FOURTH_RECEIPT = b'{"entry":4,"batch_size":2,"position":0,"salt":"MTExMTExMTExMTExMTExMQ==","siblings":["7/J/T6UF30fI0mAR4irHU9zBj26Ltxk3SecRxq06iHA="],"marks":["yHAtcw=="]}\n'
+for ends in lf, crlf:
+    assert verify(b"the notice\n", FOURTH_RECEIPT, ends(MOVED_UP)) == moved(4)
+    expect_entries(ends(lines(1, 4, 3)), "ydy")
+    assert look_up(4, ends(lines(4, 2, 3))) == moved(4)
+    assert look_up(5, ends(lines(1, 2, 5, 4))) == moved(5)
+    assert look_up(5, ends(line(1) + b"#" * 100 + line(5) + b"#" * 37 + line(4))) == moved(5)
 
 # The CRs of an old copy add up to more than a line, but aren't taken for one.
 for count in 300, 200_000:
