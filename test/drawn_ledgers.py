@@ -71,7 +71,10 @@ def draw_lines(draw):
     """Returns a ledger, and for each line the number of the intact entry that's on it, if any."""
     ledger, entries = b"", []
     for number in range(1, draw.randrange(5) + 1):
+        other = draw.choice(NUMBERS)
         text, entry = draw.choice([
+            (line(other), other),
+            (line(number), number),
             (line(number), number),
             (line(number), number),
             (line(number)[:100] + b"#" + line(number)[101:], None),
@@ -90,13 +93,16 @@ def expected(entries, number):
     """The exit code, and words that the answer has."""
     if number <= len(entries):
         return (0, "yes: ") if entries[number - 1] == number else (2, f"entry {number} is damaged")
+    if any(entry not in (None, place) for place, entry in enumerate(entries, 1)):
+        return 2, "out of place"
     if not any(entries):
         return 2, "no intact entry"
     return 1, f"no: this ledger has no entry {number}\n"
 
 
-# I'm only told that a ledger has no such entry if it has intact entries, and ends before mine.
-for seed in range(100):
+# I'm only told that a ledger has no such entry if it has intact entries, all in place, and ends
+# before mine.
+for seed in range(150):
     ledger, entries = draw_lines(random.Random(seed))
     for copy in ledger, crlf(ledger):
         COPY.write_bytes(copy)
