@@ -19,6 +19,7 @@ None.
 13. Verify changes none of the files that it's given.
 14. A document, receipt and ledger that got a yes from an earlier version still get it.
 15. A receipt that gets a yes from a ledger still gets it after any seal into that ledger.
+16. I'm only told that a ledger has no such entry if it has intact entries, all in place, and ends before mine.
 
 ## Other rules
 - A batch is every file in and below its folder, hidden ones included, in order of name. Only contents are sealed, so a document can be renamed, and duplicates can use each other's receipts.
@@ -40,7 +41,7 @@ None.
 - If the ledger library dies while the ledger is being opened, that's tried again, up to three times in all. If it dies later, the session is reopened and the anchor is sent again, also up to three times in all, and gets one entry. A library that doesn't answer a call within 60 seconds fails the run, and so does one that dies during a verify.
 - A failed sync of the ledger fails only that run. Its line stays, and the next run appends as usual, though a disk that has lost one write may lose later ones to the same block.
 - A ledger line that's torn or damaged stays, and keeps its number. Verifying against it is a failure (exit code 2), and other entries still work. A ledger that ends before the receipt's entry, as an old copy may, gives a no. But if it has no intact entry at all, as when it's empty or an error page, that's a failure. Seal takes such a ledger, unless it's a CRLF copy.
-- If an intact entry isn't on its own line, as when earlier lines or bytes have been deleted or added, nothing is sealed until the file is restored. Verifying an entry that has moved is a failure, and not a no.
+- If an intact entry isn't on its own line, as when earlier lines or bytes have been deleted or added, nothing is sealed until the file is restored. Verifying an entry that has moved is a failure, and not a no. So is verifying one beyond the file's end, if any intact entry is out of place. Entries that are in place keep their answers.
 - Verify answers from a copy of the ledger with CRLF ends just as from the original, with the same failures. Damage to the copy itself, even to a line's CR or LF, fails only the lines that it touches, if it adds and removes no bytes.
 - Where damage could have come before or after the ends changed, it's taken to have come before, unless only the other reading gives whole lines. So an original that has both lost an LF and gained a byte beside it can read as damaged but unmoved, and a run of exactly 137 lines that's wiped in the copy fails the later entries too.
 - A lone CR isn't a line end. A copy that mixes LF and CRLF may be a failure for any entry, except one that ends in LF and is at the same offset as in the original.

@@ -30,8 +30,10 @@ use stet::{Anchor, Entry};
 type Result<T> = std::result::Result<T, Box<dyn Error>>;
 
 const FILE_NAME: &str = "anchors.ledger";
-const LINE_BYTES: usize = 20 + 1 + 20 + 1 + 20 + 1 + 64 + 1 + 8 + 1;
+const NUMBER_DIGITS: usize = 20;
+const LINE_BYTES: usize = NUMBER_DIGITS + 1 + 20 + 1 + 20 + 1 + 64 + 1 + 8 + 1;
 const CRLF_LINE_BYTES: usize = LINE_BYTES + 1;
+const BLOCK_BYTES: u64 = 512 * LINE_BYTES as u64;
 const LOST_ENTRIES: &str = "the ledger lost entries while it was open";
 
 // Stet panics at an entry that doesn't fit its types, so a line outside these counts as damaged.
@@ -92,7 +94,7 @@ pub fn find(folder: &str, number: i64) -> Result<Option<Entry>> {
 fn find_in(ledger: &impl Source, size: u64, number: i64) -> Result<Option<Entry>> {
     let start = start_of(number)?;
     if start >= size.into() {
-        check_last_entry_is_in_place(ledger, size)?;
+        check_entries_are_in_place(ledger, size)?;
         return Ok(None);
     }
 
@@ -294,7 +296,8 @@ fn check_no_moved_entry(file: &impl Source, start: u64, size: u64) -> Result<()>
     let mut bytes = vec![0; (size - start).min(2 * (LINE_BYTES as u64 - 1)) as usize];
     file.read_into(&mut bytes, start)?;
     for (shift, text) in bytes.windows(LINE_BYTES - 1).enumerate() {
-        if let Some(Entry { number, .. }) = parse_line(&[text, b"\n"].concat())
+        if text[NUMBER_DIGITS] == b' ' // This only saves time.
+            && let Some(Entry { number, .. }) = parse_line(&[text, b"\n"].concat())
             && (shift > 0 || number != number_at(start))
         {
             return Err(format!("entry {number} is out of place: the file has been edited").into());
@@ -303,17 +306,28 @@ fn check_no_moved_entry(file: &impl Source, start: u64, size: u64) -> Result<()>
     Ok(())
 }
 
-/// A ledger that has lost earlier lines is too short for entries that it still has, and a file with
-/// no intact entry may be no ledger at all.
-fn check_last_entry_is_in_place(file: &impl Source, size: u64) -> Result<()> {
-    for index in (0..size.div_ceil(LINE_BYTES as u64)).rev() {
-        let start = index * LINE_BYTES as u64;
-        if read_entry(file, start)?.is_some() {
-            return Ok(());
+/// A ledger's size only says which entries it lacks if it has some, and none of them has moved.
+fn check_entries_are_in_place(file: &impl Source, size: u64) -> Result<()> {
+    let mut has_intact_entry = false;
+    for block_start in (0..size.div_ceil(BLOCK_BYTES)).rev().map(|index| index * BLOCK_BYTES) {
+        let mut block = vec![0; (size - block_start).min(BLOCK_BYTES) as usize];
+        file.read_into(&mut block, block_start)?;
+        for (index, line) in block.chunks(LINE_BYTES).enumerate().rev() {
+            let start = block_start + (index * LINE_BYTES) as u64;
+            if has_own_number_and_end(line, start) {
+                has_intact_entry = has_intact_entry || parse_line(line).is_some();
+            } else {
+                check_no_moved_entry(file, start, size)?;
+            }
         }
-        check_no_moved_entry(file, start, size)?;
     }
-    Err("it has no intact entry, so get a fresh copy".into())
+    if has_intact_entry { Ok(()) } else { Err("it has no intact entry, so get a fresh copy".into()) }
+}
+
+/// No other entry can begin in such a line, and this is far quicker than parsing it.
+fn has_own_number_and_end(line: &[u8], start: u64) -> bool {
+    line.get(LINE_BYTES - 1) == Some(&b'\n')
+        && str::from_utf8(&line[..NUMBER_DIGITS]).is_ok_and(|digits| digits.parse() == Ok(number_at(start)))
 }
 
 fn format_line(entry: &Entry) -> String {

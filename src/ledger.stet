@@ -26,8 +26,9 @@ pub port Ledger {
   Session.append(self, anchor: Anchor, now: Moment, previous: Entry?, recorded: Entry?) within 60s
     -> ok(Entry) | failed(glue.LibraryError)
 
-  // Returns none if the ledger ends before that entry, and fails if the entry is damaged or moved,
-  // or if no entry is intact. Unlike a session, it also takes a copy whose lines end in CRLF.
+  // Returns none if the ledger has intact entries, all in place, and ends before that entry.
+  // Otherwise it fails unless that entry is intact and in place. Unlike a session, it also takes a
+  // copy whose lines end in CRLF.
   find(folder: grants.Readable, number: EntryNumber) readonly within 60s
     -> ok(Entry?) | failed(glue.LibraryError)
     guarded claim if result is :ok(some(entry)) { entry.number == number }

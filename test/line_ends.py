@@ -222,6 +222,12 @@ for ends in lf, crlf:
 for count in 300, 200_000:
     expect_entries(crlf(lines(*range(1, count + 1))), "yynnn", first=count - 1)
 
+# A moved entry is found anywhere in a long copy, even where it's read in two blocks of 512 lines.
+long = lines(*range(1, 1101))
+for at in 0, 137 * 511, 137 * 512 - 1, 137 * 512, 137 * 1024 - 70, 137 * 1098:
+    for ends in lf, crlf:
+        assert look_up(2000, ends(long[:at] + line(2000) + long[at + 137 :])) == moved(2000), at
+
 # A lone CR isn't a line end.
 expect_entries(lines(1, 2, 3).replace(b"\n", b"\r"), "ddd")
 expect_entries(lines(1, 2, 3).replace(b"\n", b"\r\r\n"), "ddd")
