@@ -45,7 +45,7 @@ None.
 - Verify answers from a copy of the ledger with CRLF ends just as from the original, with the same failures. Damage to the copy itself, even to a line's CR or LF, fails only the lines that it touches, if it adds and removes no bytes.
 - Where damage could have come before or after the ends changed, it's taken to have come before, unless only the other reading gives whole lines. So an original that has both lost an LF and gained a byte beside it can read as damaged but unmoved, and a run of exactly 137 lines that's wiped in the copy fails the later entries too.
 - A lone CR isn't a line end. A copy that mixes LF and CRLF may be a failure for any entry, except one that ends in LF and is at the same offset as in the original.
-- Seal refuses a CRLF copy with exit code 2, and leaves it byte for byte as it was. The error says CRLF, unless the output folder's .last-entry objects first. For both commands, a CRLF copy is a file that has no intact LF line, and has a whole line that ends in CRLF. If no line is whole, it's one whose first line ends in CR or CRLF, or has lost its end and there's a CRLF anywhere.
+- Seal refuses a CRLF copy with exit code 2, and leaves it byte for byte as it was. The error says CRLF, unless the output folder's .last-entry objects first. For both commands, a CRLF copy is a file with no intact LF line and at least one whole CRLF line. If no line is whole, the end of the first line decides: CR or CRLF makes it a CRLF copy, and a plain LF doesn't. If that end is gone too, any CRLF in the file does.
 - Otherwise, for seal, a line of the ledger or of .last-entry that ends in CRLF isn't intact. So a mixed ledger is sealed into unless an entry is out of place.
 - An append fails if the ledger no longer has the entry of the run's previous batch, even if the library has restarted since. It also fails if the file has been replaced or has shrunk since the library opened it. Restore the file before sealing again.
 - Otherwise, lines that someone cuts from the ledger aren't noticed if no intact entry follows them and the output folder doesn't remember one of them. Their numbers would be used again, and published copies are the defense against that.
