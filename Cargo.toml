@@ -1,3 +1,5 @@
+# stet's build can read only src/ledger.rs and what the next line lists.
+# files: src/ledger
 [package]
 name = "glue"
 edition = "2024"
