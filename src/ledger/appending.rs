@@ -6,7 +6,7 @@
 //! may then be taken already, so nothing more is appended. Nor is anything appended to a CRLF
 //! copy, since one LF line would make it a mixed one.
 
-use crate::crlf::{LineEnds, line_ends};
+use crate::crlf::{self, LineEnds};
 use crate::line::{LINE_BYTES, format_line, number_at, start_of};
 use crate::reading::{check_no_moved_entry, read_entry};
 use crate::stet::{Anchor, Entry};
@@ -52,7 +52,7 @@ impl Log {
             check_has(&self.path, entry).map_err(|error| format!("{LOST_ENTRIES}: {error}"))?;
         }
 
-        if let LineEnds::Crlf { .. } = line_ends(&self.file, self.file.metadata()?.len())? {
+        if crlf::classify(&self.file, self.file.metadata()?.len())? == LineEnds::Crlf {
             return Err("it's a copy with CRLF line ends, which is only for verifying: seal into the original".into());
         }
 

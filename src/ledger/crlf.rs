@@ -1,7 +1,23 @@
-//! Reads a copy of the ledger whose line ends have become CRLF, by turning them back in memory.
+//! Tells whether a ledger's file is a copy whose LFs have become CRLFs, and turns one back.
 //!
-//! It can't just count longer lines, since damage may have added or removed an LF before the copy
-//! was made.
+//! It isn't enough to count longer lines, since damage may have added or removed an LF. So the file
+//! is read from its start, as *whole CRLF lines* with *damage* between them. A whole CRLF line has
+//! a line's size and characters, and ends in CRLF. Its CRC may be wrong. Two rules then apply.
+//!
+//! **Which kind of file is it?** The first of these that fits decides:
+//! 1. It has an intact LF line. It's mixed if a whole CRLF line comes before the first of those,
+//!    and is otherwise an LF file, whatever follows.
+//! 2. It has a whole CRLF line, so it's a CRLF copy.
+//! 3. It's all damage, but its first line still has an end. It's a CRLF copy if that's CR or CRLF,
+//!    and an LF file if that's a plain LF.
+//! 4. It's a CRLF copy if it has a CRLF anywhere, and otherwise an LF file.
+//!
+//! **What did a CRLF copy's damage look like in the original?** Its size matters, since that puts
+//! the later entries in place or out of it.
+//! - Damage is taken to have come before the ends changed, so each CRLF in it was an LF.
+//! - The exception is where that doesn't give whole lines, and the damage as it stands is the size
+//!   of whole CRLF lines. Then it came afterward and may have hit the ends, so each of those lines
+//!   was one byte shorter.
 
 use crate::Result;
 use crate::line::{LINE_BYTES, parse_line};
@@ -10,56 +26,86 @@ use std::io::{BufRead, BufReader, Read, Seek};
 
 const CRLF_LINE_BYTES: usize = LINE_BYTES + 1;
 
-/// How a file's lines end, up to its first intact LF line.
+#[derive(PartialEq)]
 pub enum LineEnds {
     Lf,
-    /// `original` is the ledger that the copy was made from.
-    Crlf { original: Vec<u8> },
+    Crlf,
     Mixed,
 }
 
-/// This reads no further than the first intact LF line.
-pub fn line_ends(mut file: &File, size: u64) -> Result<LineEnds> {
-    file.rewind()?;
-    let mut copy = BufReader::new(file.take(size));
+/// Says which kind of file this is. It reads no further than the first intact LF line.
+pub fn classify(file: &File, size: u64) -> Result<LineEnds> {
+    scan(file, size, |_| {})
+}
+
+/// Returns the ledger that a CRLF copy was made from, or none for an LF file. It fails for a mixed one.
+pub fn original_of(file: &File, size: u64) -> Result<Option<Vec<u8>>> {
     let mut original = Vec::new();
+    let line_ends = scan(file, size, |piece| match piece {
+        Piece::Damage(damage) => original.extend(original_of_damage(damage)),
+        Piece::WholeLine { text } => {
+            original.extend_from_slice(text);
+            original.push(b'\n');
+        }
+    })?;
+
+    match line_ends {
+        LineEnds::Lf => Ok(None),
+        LineEnds::Crlf => Ok(Some(original)),
+        LineEnds::Mixed => Err("it mixes LF and CRLF line ends".into()),
+    }
+}
+
+enum Piece<'a> {
+    Damage(&'a [u8]),
+    /// `text` doesn't include the CRLF.
+    WholeLine { text: &'a [u8] },
+}
+
+/// Applies the first rule. If the file is a CRLF copy, `visit` has been given all of it, in order.
+fn scan(mut file: &File, size: u64, mut visit: impl FnMut(Piece)) -> Result<LineEnds> {
+    file.rewind()?;
+    let mut reader = BufReader::new(file.take(size));
+    let mut has_whole_line = false;
     let mut pending = Vec::new(); // What has been read since the last whole CRLF line.
-    while copy.read_until(b'\n', &mut pending)? > 0 {
+    while reader.read_until(b'\n', &mut pending)? > 0 {
         if let Some((damage, [text @ .., b'\r', b'\n'])) = pending.split_last_chunk::<CRLF_LINE_BYTES>()
             && text.iter().all(|&byte| byte.is_ascii_hexdigit() || byte == b' ')
         {
-            original.extend(undo_crlf_in_damage(damage));
-            original.extend_from_slice(text);
-            original.push(b'\n');
+            visit(Piece::Damage(damage));
+            visit(Piece::WholeLine { text });
+            has_whole_line = true;
             pending.clear();
         } else if pending.last_chunk::<LINE_BYTES>().is_some_and(|line| parse_line(line).is_some()) {
-            return Ok(if original.is_empty() { LineEnds::Lf } else { LineEnds::Mixed });
+            return Ok(if has_whole_line { LineEnds::Mixed } else { LineEnds::Lf });
         }
     }
 
-    if original.is_empty() && !has_sign_of_crlf(&pending) {
+    if !has_whole_line && !is_ruined_crlf_copy(&pending) {
         return Ok(LineEnds::Lf);
     }
-    original.extend(undo_crlf_in_damage(&pending));
-    Ok(LineEnds::Crlf { original })
+    visit(Piece::Damage(&pending));
+    Ok(LineEnds::Crlf)
 }
 
-/// Where no line is whole, the first line's end decides. If that's damaged too, any CRLF does.
-fn has_sign_of_crlf(damage: &[u8]) -> bool {
-    match damage.get(LINE_BYTES - 2..LINE_BYTES) {
+/// Steps 3 and 4 of the first rule, for a file that's all damage.
+fn is_ruined_crlf_copy(contents: &[u8]) -> bool {
+    let first_line_end = contents.get(LINE_BYTES - 2..LINE_BYTES);
+    match first_line_end {
         Some([_, b'\r'] | b"\r\n") => true,
         Some([_, b'\n']) => false,
-        _ => damage.windows(2).any(|pair| pair == b"\r\n"),
+        _ => contents.windows(2).any(|pair| pair == b"\r\n"),
     }
 }
 
-/// Damage that came before the copy was made fills whole lines again once each CRLF is an LF.
-/// Damage to the copy itself may have hit the ends, and fills whole CRLF lines as it stands.
-fn undo_crlf_in_damage(damage: &[u8]) -> Vec<u8> {
+/// Applies the second rule.
+fn original_of_damage(damage: &[u8]) -> Vec<u8> {
     let kept = (0..damage.len()).filter(|&at| !damage[at..].starts_with(b"\r\n"));
-    let undone: Vec<u8> = kept.map(|at| damage[at]).collect();
-    if undone.len() % LINE_BYTES != 0 && damage.len() % CRLF_LINE_BYTES == 0 {
-        return damage.chunks(CRLF_LINE_BYTES).flat_map(|line| &line[..LINE_BYTES]).copied().collect();
+    let with_lf_ends: Vec<u8> = kept.map(|at| damage[at]).collect();
+    let came_afterward = with_lf_ends.len() % LINE_BYTES != 0 && damage.len() % CRLF_LINE_BYTES == 0;
+    if came_afterward {
+        damage.chunks(CRLF_LINE_BYTES).flat_map(|line| &line[..LINE_BYTES]).copied().collect()
+    } else {
+        with_lf_ends
     }
-    undone
 }

@@ -1,6 +1,6 @@
 //! Looks up one entry for a verifier, in a ledger or in a CRLF copy of it.
 
-use crate::crlf::{LineEnds, line_ends};
+use crate::crlf;
 use crate::line::{LINE_BYTES, NUMBER_DIGITS, number_at, parse_line, start_of};
 use crate::reading::{Source, check_no_moved_entry, read_entry};
 use crate::stet::Entry;
@@ -20,10 +20,9 @@ pub fn find(folder: &str, number: i64) -> Result<Option<Entry>> {
         return found;
     }
 
-    match line_ends(&file, size)? {
-        LineEnds::Lf => found,
-        LineEnds::Crlf { original } => find_in(&original, original.len() as u64, number),
-        LineEnds::Mixed => Err("it mixes LF and CRLF line ends".into()),
+    match crlf::original_of(&file, size)? {
+        Some(original) => find_in(&original, original.len() as u64, number),
+        None => found,
     }
 }
 
