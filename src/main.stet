@@ -10,12 +10,13 @@ import time { Date }
 import ./days
 import ./last_entry
 import ./ledger { Entry, Ledger }
+import ./receipt_folders
 import ./receipts { Batch }
 import ./sealing
 import ./verifying
 
 // No receipt is written before the ledger confirms its root's entry, and each names that entry.
-claim before sealing.save_receipts(batch, entry, _, _) {
+claim before receipt_folders.save(batch, entry, _, _) {
   entry.anchor == batch.anchor() and Ledger.append returned :ok(entry)
 }
 
@@ -28,7 +29,7 @@ claim before Batch.receipt(batch, _, number) {
 // An output folder only records an entry that's confirmed, so a kill can't leave it ahead of the
 // ledger. And it has no receipts that it hasn't recorded.
 claim before last_entry.save(_, entry) { Ledger.append returned :ok(entry) }
-claim before sealing.save_receipts(_, entry, _, _) { last_entry.save(_, entry) returned _ }
+claim before receipt_folders.save(_, entry, _, _) { last_entry.save(_, entry) returned _ }
 
 claim never uses files except [
   files.read,
@@ -39,7 +40,7 @@ claim never uses files except [
   io.sync_parent,
   last_entry.save,
   Ledger,
-  sealing.save_receipts,
+  receipt_folders.save,
 ]
 
 // Seals batches of documents in a ledger, and gives each document a receipt.

@@ -1,7 +1,5 @@
 // Anchors a batch in the ledger, and then saves its receipts.
-import codec
 import error
-import file_trees
 import grants
 import io
 import system
@@ -10,22 +8,14 @@ import time { Date }
 import ./documents
 import ./last_entry
 import ./ledger { Entry, Ledger, Session }
+import ./receipt_folders
+import ./receipt_names
 import ./receipts { Anchor, Batch }
-
-const receipt_suffix = ".receipt"
-
-// The longest name that the usual file systems allow.
-const max_file_name_bytes = 255
 
 // How often a library that keeps dying is asked to open the ledger, or is sent one batch's anchor.
 const max_tries = 3
 
 pub type SealError =
-  | has_receipts(folder: Text)
-  | long_folder_name
-  | no_receipt_name(document: Text)
-  | reserved_name(name: Text)
-  | named_like_last_entry
   | cant_open_ledger(reason: Text)
   | ledger_failed(message: Text)
   | unconfirmed
@@ -38,11 +28,6 @@ pub type SealError =
 pub SealError is Shown {
   fn text(self) -> LogLine {
     match self {
-      :has_receipts(folder) => "{folder} already exists, and receipts are never replaced"
-      :long_folder_name => "rename the batch: with its day in front, its name is too long"
-      :no_receipt_name(document) => "rename {document}: its receipt's name is too long or is taken"
-      :reserved_name(name) => "rename the part of {name} that looks like an unfinished save"
-      :named_like_last_entry => "rename the batch: the output folder needs the name .last-entry"
       :cant_open_ledger(reason) => "can't open the ledger: {system.unquoted_line(reason)}"
       :ledger_failed(message) => "the ledger failed: {system.unquoted_line(message)}"
       :unconfirmed => "the ledger didn't confirm the root"
@@ -101,15 +86,13 @@ pub fn seal(
   previous: Entry?,
 ) -> Entry {
   claim before Ledger.append(previous: sent) { sent == previous }
-  claim if succeeds {
-    save_receipts(_, result, out, receipt_folder(out, name)) returned _
-  }
+  claim if succeeds { receipt_folders.save(_, result, out, name) returned _ }
 
-  claim before save_receipts(batch, _, _, _) {
+  claim before receipt_folders.save(batch, _, _, _) {
     documents.read_batch(folder) returned batch.documents
   }
 
-  claim before save_receipts(batch, _, _, _) { batch.day == day }
+  claim before receipt_folders.save(batch, _, _, _) { batch.day == day }
 
   // The entry is looked for and recorded in the folder that gets the receipts.
   claim before last_entry.load(opened) { io.Folder.open_to_edit(out) returned opened }
@@ -125,16 +108,12 @@ pub fn seal(
   }
 
   // An entry can't be taken back, so first look for what would stop the receipts from being saved.
-  to = receipt_folder(out, name)
-  if name == last_entry.file_name { fail SealError.named_like_last_entry }
-  if day is not none and is_too_long(name) { fail SealError.long_folder_name }
-  if io.stat_no_follow(to) is not none { fail SealError.has_receipts("{to}") }
-  if is_reserved(name) { fail SealError.reserved_name(name) }
+  receipt_names.check_folder(out, name, is_dated: day is not none)
   batch = Batch(documents.read_batch(folder), day)
-  check_receipt_names(batch.documents.map(document => document.name[..]))
+  receipt_names.check_documents(batch.documents.map(document => document.name[..]))
 
   entry = confirm_and_record(edit session, ledger_folder, batch.anchor(), previous, out)
-  save_receipts(batch, entry, out, to) catch e {
+  receipt_folders.save(batch, entry, out, name) catch e {
     fail SealError.receipts_unsaved(entry.number, match e {
       error.Error(failure) => failure.operator_message()
       io.Error(failure) => failure.unquoted()
@@ -142,35 +121,6 @@ pub fn seal(
   }
 
   entry
-}
-
-fn receipt_folder(out: Path, name: Str) -> Path { "{out}/{name}" }
-
-fn last_name(path: Str) -> Str { path.cut_last('/').1 else path }
-
-fn is_too_long(name: Str) -> Bool { system.raw_name_bytes(name).size > max_file_name_bytes }
-
-// A tree that's being saved can't have such a name, or hold one.
-fn is_reserved(name: Str) -> Bool { file_trees.is_unfinished(system.raw_name_bytes(name)) }
-
-// The receipt of a document named deed can't be saved if the batch also has a folder deed.receipt.
-fn check_receipt_names(names: [Str]) {
-  var folders = Set<Text>()
-  for name in names {
-    var below = name
-    while below.cut_last('/') is (above, some(_)) {
-      folders.add(above)
-      below = above
-    }
-  }
-
-  for name in names {
-    receipt = name + receipt_suffix
-    if receipt.split('/').any(is_reserved) { fail SealError.reserved_name(name) }
-    if is_too_long(last_name(receipt)) or folders.has(receipt) {
-      fail SealError.no_receipt_name(name)
-    }
-  }
 }
 
 // Returns the anchor's entry, once both the ledger and the output folder have it on disk.
@@ -223,62 +173,4 @@ fn confirm(
   }
 
   fail SealError.keeps_stopping
-}
-
-// A folder is built in a private one that's named for it. Another clerk's stopped run may have left
-// that behind, and it can't be opened, removed or told from one that's in use. So the receipts are
-// then saved under a name that no other run has, and renamed.
-fn save_receipts(batch: Batch, entry: Entry, out: Path, to: Path) {
-  claim if succeeds {
-    save_folder(_, entry, to) returned _ or io.rename_new(_, to, _) returned _
-  }
-
-  // Only a whole folder gets the name, and nothing is replaced or removed but this call's own.
-  claim before io.rename_new(from, _, _) { save_folder(_, entry, from) returned _ }
-  claim before io.remove_tree(path, _) { save_folder(_, entry, path) returned _ }
-  claim never uses files except [save_folder, io.rename_new, io.remove_tree]
-
-  save_folder(batch, entry, to) catch error.Error { code: "busy" | "denied", .. } {
-    spare = receipt_folder(out, ".receipts-for-{codec.hex(entry.anchor.root)}")
-    save_folder(batch, entry, spare)
-    io.rename_new(spare, to) catch e {
-      io.remove_tree(spare)
-      fail e
-    }
-  }
-}
-
-// The folder appears whole or not at all. It mirrors the batch, so the limits that guard against a
-// hostile archive are lifted.
-fn save_folder(batch: Batch, entry: Entry, to: Path) {
-  options = system.TreeOptions {
-    max_total_bytes: Size.largest(),
-    max_entries: Size.largest(),
-    max_name_bytes: Size.largest(),
-    max_depth: Size.largest(),
-    allow_control_chars: true,
-    mode: 0o666,
-  }
-
-  file_trees.save_tree_with(to, options, (edit folder) => add_receipts(edit folder, batch, entry))
-}
-
-fn add_receipts(edit folder: file_trees.TreeWriter, batch: Batch, entry: Entry) {
-  // Each file is named for the document whose receipt has just been made, and none is left out.
-  claim before file_trees.TreeWriter.add_file(_, name, _, _) {
-    last Batch.receipt returned receipt
-      and receipt.position < batch.documents.size
-      and name == batch.documents[receipt.position].name + ".receipt"
-  }
-
-  claim if succeeds {
-    every document in batch.documents {
-      file_trees.TreeWriter.add_file(_, document.name + ".receipt", _, _) returned _
-    }
-  }
-
-  for position, document in batch.documents {
-    text = batch.receipt(position, entry.number).encode()
-    folder.add_file(document.name + receipt_suffix, fill: add => add("{text}\n"))
-  }
 }

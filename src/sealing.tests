@@ -6,6 +6,7 @@ import json
 import sha256 { sha256 }
 import system { FakeDisk }
 import unix
+import ./receipt_names { NameError }
 import ./receipts { Receipt }
 
 const contents: List<(Text, Text)> = [("box/deed", "same"), ("empty", ""), ("will", "same")]
@@ -106,7 +107,7 @@ test "without a confirmation, nothing is written" {
 
 test "old receipts are left alone, and nothing is anchored" {
   Fs.files["out/will.receipt"] = copy "old".bytes
-  expect seal_day() fails SealError.has_receipts("./out")
+  expect seal_day() fails NameError.has_receipts("./out")
   expect Ledger.append never called
 }
 
@@ -114,7 +115,7 @@ test "a name that no receipt can have is refused before anything is anchored" {
   long = "box/" + "x".repeat(248)
   (added, refused) = each((copy long, copy long), ("will.receipt/a/b", "will"))
   Fs.files["day/{added}"] = []
-  expect seal_day() fails SealError.no_receipt_name(refused)
+  expect seal_day() fails NameError.no_receipt_name(refused)
   expect Ledger.append never called
 }
 
@@ -179,7 +180,7 @@ test "a name that marks an unfinished save is refused before anything is anchore
     ".",
     to,
     none,
-  ) fails SealError.reserved_name(_)
+  ) fails NameError.reserved_name(_)
   expect Ledger.append never called
 }
 
