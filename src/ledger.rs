@@ -20,7 +20,7 @@ use appending::Log;
 use std::error::Error;
 use std::sync::Mutex;
 use std::time::SystemTime;
-use stet::{Anchor, Entry};
+use stet::{Anchor, Entry, KnownEntries};
 
 pub use lookup::find;
 
@@ -37,13 +37,7 @@ impl Session {
         Ok(Session { log: Mutex::new(Log::open(folder, recorded)?) })
     }
 
-    pub fn append(
-        &self,
-        anchor: &Anchor,
-        now: SystemTime,
-        previous: Option<&Entry>,
-        recorded: Option<&Entry>,
-    ) -> Result<Entry> {
-        self.log.lock().expect("an earlier append panicked").append(anchor, now, [recorded, previous])
+    pub fn append(&self, anchor: &Anchor, now: SystemTime, known: &KnownEntries) -> Result<Entry> {
+        self.log.lock().expect("an earlier append panicked").append(anchor, now, known)
     }
 }

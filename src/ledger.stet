@@ -9,6 +9,13 @@ pub const file_name = "anchors.ledger"
 // `sealed_at` is in whole seconds.
 pub data Entry { number: EntryNumber, anchor: Anchor, sealed_at: Moment }
 
+// The entries that a ledger must still have for anything to be added to it. An earlier session may
+// have confirmed either.
+pub data KnownEntries {
+  recorded: Entry? = none,  // the output folder's newest, from its .last-entry
+  previous: Entry? = none,  // that of the run's last batch
+}
+
 // Holds the ledger's file open across appends. Several sessions can share a ledger.
 pub foreign type Session
 
@@ -20,10 +27,8 @@ pub port Ledger {
 
   // Returns the anchor's entry once that's safely on disk. An anchor that's there already keeps the
   // entry that it has, so a call whose answer was lost can be made again. It fails, and adds
-  // nothing, if the ledger no longer has `previous`, which is the run's last entry, or `recorded`,
-  // which is the output folder's. An earlier session may have confirmed either. It does the same
-  // for a copy whose lines end in CRLF.
-  Session.append(self, anchor: Anchor, now: Moment, previous: Entry?, recorded: Entry?) within 60s
+  // nothing, if the ledger has lost one of `known`, or is a copy whose lines end in CRLF.
+  Session.append(self, anchor: Anchor, now: Moment, known: KnownEntries) within 60s
     -> ok(Entry) | failed(glue.LibraryError)
 
   // Returns none if the ledger has intact entries, all in place, and ends before that entry.

@@ -16,7 +16,7 @@ fn look_up(number: EntryNumber) -> Entry? {
 }
 
 fn Session.add(self, n: u8, now: Moment = noon) -> Entry {
-  :ok(entry) = @append(anchor(n), now, none, none) else panic("the append failed")
+  :ok(entry) = @append(anchor(n), now, KnownEntries {}) else panic("the append failed")
   entry
 }
 
@@ -46,18 +46,20 @@ test "a session appends only if the ledger still has the entries that the caller
     Entry { ..first, anchor: anchor(9) },
     Entry { ..first, sealed_at: noon + 1s },
   )
-  known: (Entry?, Entry?) = each((lost, none), (none, lost), (lost, first), (first, lost))
+  (recorded, previous): (Entry?, Entry?) =
+    each((lost, none), (none, lost), (lost, first), (first, lost))
   session = new_session()
-  expect session.append(anchor(2), noon, known.0, known.1) is :failed(error)
+  expect session.append(anchor(2), noon, KnownEntries { recorded, previous }) is :failed(error)
     and error.message.contains("entry {lost.number} is missing or changed")
   expect look_up(2) is none
-  expect session.append(anchor(2), noon, first, first) is :ok(Entry { number: 2, .. })
+  kept = KnownEntries { recorded: first, previous: first }
+  expect session.append(anchor(2), noon, kept) is :ok(Entry { number: 2, .. })
 }
 
 test "a root can't be anchored with two batch sizes" {
   session = new_session()
   _ = session.add(1)
-  expect session.append(Anchor { ..anchor(1), batch_size: 9 }, noon, none, none) is :failed(_)
+  expect session.append(Anchor { ..anchor(1), batch_size: 9 }, noon, KnownEntries {}) is :failed(_)
 }
 
 test "sessions that append at the same time get different numbers" {
@@ -73,7 +75,7 @@ test "an entry that couldn't be read back isn't confirmed" {
   session = new_session()
   entry = session.add(1, last_second)
   expect look_up(1) == entry and entry.sealed_at == last_second
-  expect session.append(anchor(2), each(last_second + 1s, Moment.epoch() - 1s), none, none)
+  expect session.append(anchor(2), each(last_second + 1s, Moment.epoch() - 1s), KnownEntries {})
     is :failed(_)
 }
 

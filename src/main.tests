@@ -3,7 +3,7 @@ import glue
 import tasks
 import time
 import server/scenarios { CommandResult, read_file, run_command, start_command, write_file }
-import ./ledger { Ledger, Session }
+import ./ledger { KnownEntries, Ledger, Session }
 import ./receipts { Anchor, EntryNumber }
 
 fn with_two_batches(scene: fn()) {
@@ -401,11 +401,10 @@ SlowLedger is Ledger {
     session: Session,
     anchor: Anchor,
     now: Moment,
-    previous: Entry?,
-    recorded: Entry?,
+    known: KnownEntries,
   ) -> Ledger.append {
     if tasks.sleep(@appending) is :woke {
-      Ledger.append(session, anchor, now, previous, recorded)
+      Ledger.append(session, anchor, now, known)
     } else {
       :timed_out
     }

@@ -7,7 +7,7 @@ import tasks
 import time { Date }
 import ./documents
 import ./last_entry
-import ./ledger { Entry, Ledger, Session }
+import ./ledger { Entry, KnownEntries, Ledger, Session }
 import ./receipt_folders
 import ./receipt_names
 import ./receipts { Anchor, Batch }
@@ -85,7 +85,7 @@ pub fn seal(
   name: Str,
   previous: Entry?,
 ) -> Entry {
-  claim before Ledger.append(previous: sent) { sent == previous }
+  claim before Ledger.append(known: sent) { sent.previous == previous }
   claim if succeeds { receipt_folders.save(_, result, out, name) returned _ }
 
   claim before receipt_folders.save(batch, _, _, _) {
@@ -99,7 +99,7 @@ pub fn seal(
   claim before last_entry.save(opened, _) { io.Folder.open_to_edit(out) returned opened }
 
   // Every append is told what that folder remembers.
-  claim before Ledger.append(recorded: sent) { last last_entry.load returned sent }
+  claim before Ledger.append(known: sent) { last last_entry.load returned sent.recorded }
 
   // The folder never goes back, so no receipts in it get a number that it has had before.
   claim before last_entry.save(_, entry) {
@@ -135,7 +135,7 @@ fn confirm_and_record(
   folder = io.Folder.open_to_edit(out)
   _lock = folder.lock()
   recorded = last_entry.load(folder)
-  entry = confirm(edit session, ledger_folder, anchor, previous, recorded)
+  entry = confirm(edit session, ledger_folder, anchor, KnownEntries { recorded, previous })
 
   // The ledger may have been cut in the instant after the library found the recorded entry.
   if recorded is some(newest) and entry.number <= newest.number {
@@ -153,14 +153,11 @@ fn confirm(
   edit session: Session,
   ledger_folder: grants.Writable,
   anchor: Anchor,
-  previous: Entry?,
-  recorded: Entry?,
+  known: KnownEntries,
 ) -> Entry {
   for attempt in 0..max_tries {
     if attempt > 0 { session = open_session(ledger_folder, none) }  // The append checks.
-    answer = tasks.isolated(() => session.append(anchor, Clock.now(), previous, recorded)) catch _ {
-      continue
-    }
+    answer = tasks.isolated(() => session.append(anchor, Clock.now(), known)) catch _ { continue }
 
     match answer {
       :ok(entry) => {

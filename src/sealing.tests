@@ -69,10 +69,9 @@ CutAfterChecking is Ledger {
     session: Session,
     anchor: Anchor,
     now: Moment,
-    _previous: Entry?,
-    _recorded: Entry?,
+    _known: KnownEntries,
   ) -> Ledger.append {
-    Ledger.append(session, anchor, now, none, none)
+    Ledger.append(session, anchor, now, KnownEntries {})
   }
 }
 

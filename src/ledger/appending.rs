@@ -9,7 +9,7 @@
 use crate::crlf::{self, LineEnds};
 use crate::line::{LINE_BYTES, format_line, number_at, start_of};
 use crate::reading::{check_no_moved_entry, read_entry};
-use crate::stet::{Anchor, Entry};
+use crate::stet::{Anchor, Entry, KnownEntries};
 use crate::{FILE_NAME, Result};
 use std::collections::HashMap;
 use std::fs::{self, File, OpenOptions};
@@ -39,7 +39,7 @@ impl Log {
         Ok(Log { path, file, bytes_read: 0, by_root: HashMap::new() })
     }
 
-    pub fn append(&mut self, anchor: &Anchor, now: SystemTime, known: [Option<&Entry>; 2]) -> Result<Entry> {
+    pub fn append(&mut self, anchor: &Anchor, now: SystemTime, known: &KnownEntries) -> Result<Entry> {
         // Other sessions wait here. The system releases the lock if this process dies.
         self.file.lock()?;
         let entry = self.append_while_locked(anchor, now, known);
@@ -47,8 +47,8 @@ impl Log {
         entry
     }
 
-    fn append_while_locked(&mut self, anchor: &Anchor, now: SystemTime, known: [Option<&Entry>; 2]) -> Result<Entry> {
-        for entry in known.into_iter().flatten() {
+    fn append_while_locked(&mut self, anchor: &Anchor, now: SystemTime, known: &KnownEntries) -> Result<Entry> {
+        for entry in [&known.recorded, &known.previous].into_iter().flatten() {
             check_has(&self.path, entry).map_err(|error| format!("{LOST_ENTRIES}: {error}"))?;
         }
 
