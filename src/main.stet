@@ -7,6 +7,7 @@ import grants
 import io
 import system
 import time { Date }
+import ./connections { Connection }
 import ./days
 import ./last_entry
 import ./ledger { Entry, Ledger }
@@ -127,20 +128,26 @@ fn make_output_folder(out: Path) {
 fn seal(batches: [cli.File], options: Seal) -> u8 {
   // Exit code 0 means that every batch was sealed.
   claim if succeeds and result == 0 {
-    every batch in batches { sealing.seal(folder: batch.path()) returned _ }
+    every batch in batches {
+      any sealing.seal(_, plan, _) returned _ { plan.folder == batch.path() }
+    }
   }
 
   // A restart of the library can't make the run forget its last entry.
-  claim before sealing.seal(previous: sent) {
-    if sent is some(entry) { last sealing.seal returned entry } else { sealing.seal never called }
+  claim before sealing.seal(connection, _, _) {
+    if connection.previous is some(entry) {
+      last sealing.seal returned entry
+    } else {
+      sealing.seal never called
+    }
   }
 
   // Every batch is checked against, and recorded in, the folder that --out names.
   claim before sealing.seal(out: folder) { folder == options.out.path() }
 
   // Each batch is sealed with the day that was just decided from --day and its own folder.
-  claim before sealing.seal(folder: sealed, day: sent, name: called_as) {
-    last day_and_name(sealed, options.day, _) returned (sent, called_as)
+  claim before sealing.seal(_, plan, _) {
+    last day_and_name(plan.folder, options.day, _) returned (plan.day, plan.name)
   }
 
   // Nothing is anchored until every batch's day has been accepted.
@@ -165,30 +172,20 @@ fn seal(batches: [cli.File], options: Seal) -> u8 {
   io.make_folders(ledger_folder)
   io.sync_parent(ledger_folder)  // The runtime may have made it already, to grant it.
   make_output_folder(out)
-  writable_ledger = grants.writable(ledger_folder)
 
   // Each append checks this again. Here it comes before a new ledger is begun or a batch is hashed.
   recorded = last_entry.load(io.Folder.open_to_read(out))
-  var session = sealing.open_session(writable_ledger, recorded) catch e {
+  var connection = Connection.open(ledger_folder, recorded) catch e {
     return report_failure("{options.ledger}: {e}")
   }
 
-  var previous: Entry? = none
   for batch in batches {
     (day, name) = day_and_name(batch.path(), options.day, today)
-    entry = sealing.seal(
-      edit session,
-      writable_ledger,
-      batch.path(),
-      day,
-      out,
-      name,
-      previous,
-    ) catch e {
+    plan = sealing.Plan { folder: batch.path(), day, name }
+    entry = sealing.seal(edit connection, plan, out) catch e {
       return report_failure("{batch}: {e}")
     }
 
-    previous = entry
     count = entry.anchor.batch_size.with_noun("document", "documents")
     dated = if day is some(sealed) { ", day {sealed}" } else { "" }
     root = codec.hex(entry.anchor.root)

@@ -6,6 +6,8 @@ import json
 import sha256 { sha256 }
 import system { FakeDisk }
 import unix
+import ./connections { ConnectionError }
+import ./ledger { KnownEntries, Session }
 import ./receipt_names { NameError }
 import ./receipts { Receipt }
 
@@ -19,11 +21,13 @@ fn disk_with_batch() -> FakeDisk {
 
 with Fs, Disk, FileInfo, FileControl = disk_with_batch(), Process = unix.FakeProcess.new()
 
-fn seal_day() -> Entry {
-  ledger_folder = grants.writable("ledger")
-  var session = open_session(ledger_folder, none)
-  seal(edit session, ledger_folder, "day", none, ".", "out", none)
+// Seals the folder day, as a run's first batch. Its receipts go in the folder `name`.
+fn seal_day(name: Str = "out") -> Entry {
+  var connection = Connection.open("ledger", none)
+  seal(edit connection, plan_for_day(name), ".")
 }
+
+fn plan_for_day(name: Str) -> Plan { Plan { folder: "day", day: none, name } }
 
 fn expect_good_receipts(entry_number: Int) {
   :ok(some(entry)) =
@@ -100,7 +104,7 @@ test "without a confirmation, nothing is written" {
   Ledger.append.answer_next(
     each(:failed(glue.LibraryError { message: "full" }), :timed_out, :canceled, :ok(stranger))
   )
-  expect seal_day() fails SealError
+  expect seal_day() fails ConnectionError
   expect io.list_names(".") == ["day"]
 }
 
@@ -119,22 +123,13 @@ test "a name that no receipt can have is refused before anything is anchored" {
 }
 
 test "a full disk leaves no receipts, and the batch can be sealed again" {
-  ledger_folder = grants.writable("ledger")
-  var session = open_session(ledger_folder, none)
+  var connection = Connection.open("ledger", none)
   Fs.free_bytes = 300  // .last-entry fits, and the receipts don't.
-  expect seal(
-    edit session,
-    ledger_folder,
-    "day",
-    none,
-    ".",
-    "out",
-    none,
-  ) fails SealError.receipts_unsaved(1, _)
+  expect seal(edit connection, plan_for_day("out"), ".") fails SealError.receipts_unsaved(1, _)
   expect not io.exists("out")
 
   Fs.free_bytes = 1_000_000
-  _ = seal(edit session, ledger_folder, "day", none, ".", "out", none)
+  _ = seal(edit connection, plan_for_day("out"), ".")
   expect_good_receipts(2)
 }
 
@@ -169,17 +164,7 @@ test "a name that marks an unfinished save is refused before anything is anchore
     ("scan", ".partial-tree-of-day"),
   )
   Fs.files["day/{document}"] = []
-  ledger_folder = grants.writable("ledger")
-  var session = open_session(ledger_folder, none)
-  expect seal(
-    edit session,
-    ledger_folder,
-    "day",
-    none,
-    ".",
-    to,
-    none,
-  ) fails NameError.reserved_name(_)
+  expect seal_day(to) fails NameError.reserved_name(_)
   expect Ledger.append never called
 }
 
@@ -211,9 +196,7 @@ test "whatever the names, a batch that's anchored gets its receipts" {
     ("scan", copy name),
   )
   Fs.files["day/{document}"] = []
-  ledger_folder = grants.writable("ledger")
-  var session = open_session(ledger_folder, none)
-  _ = seal(edit session, ledger_folder, "day", none, ".", to, none) catch _ {
+  _ = seal_day(to) catch _ {
     expect Ledger.append never called
 
     // Every other name can be sealed.
