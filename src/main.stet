@@ -2,13 +2,13 @@
 // receipts verify DOCUMENT RECEIPT --against FOLDER [--day DAY]
 import cli
 import codec
-import error
 import grants
 import io
 import system
 import time { Date }
 import ./connections { Connection }
 import ./days
+import ./folders
 import ./last_entry
 import ./ledger { Entry, Ledger }
 import ./receipt_folders
@@ -77,34 +77,6 @@ fn report_failure(message: Str) -> u8 {
   io.report(exit_failed, "receipts: {system.unquoted_line(message)}")
 }
 
-// Otherwise a batch would seal the ledger or old receipts, or the ledger library could change
-// documents or receipts.
-fn check_apart(first: cli.File, second: cli.File) {
-  if io.is_within(first.path(), second.path()) or io.is_within(second.path(), first.path()) {
-    fail error.other(
-      "{first} and {second} have to be separate folders, with neither inside the other"
-    )
-  }
-}
-
-// Returns the file's path, if it's there. A folder doesn't count, since a batch may have any name.
-fn find_file(folder: Path, name: Str) -> Text? {
-  if not io.exists(folder) { return none }
-  opened = io.Folder.open_to_read(folder)
-  stat = try opened.stat(name)
-  if stat.kind == :folder { none } else { opened.name_of(name) }
-}
-
-// Otherwise a second ledger would begin, or receipts would lie in the folder that verifiers get.
-fn check_not_swapped(ledger_folder: Path, out: Path) {
-  strays = [find_file(ledger_folder, last_entry.file_name), find_file(out, ledger.file_name)]
-  found = strays.filter_map(path => path)
-  if not found.is_empty() {
-    paths = system.unquoted_line(found.join(" and "))
-    fail error.other("found {paths}: are --ledger and --out swapped?")
-  }
-}
-
 // Returns the batch's day, and the name for its folder of receipts.
 fn day_and_name(folder: Path, choice: days.Choice?, today: Date) -> (Date?, Text) {
   claim if succeeds and result is (day, _) {
@@ -116,12 +88,6 @@ fn day_and_name(folder: Path, choice: days.Choice?, today: Date) -> (Date?, Text
   real_path = io.real_path(folder)
   day = days.of_batch(real_path, choice, today)
   (day, days.receipt_folder_name(real_path, day))
-}
-
-// A new one is private. `make_private_folders` would warn of one that exists and is shared, or
-// refuse it if it's another clerk's.
-fn make_output_folder(out: Path) {
-  if io.exists(out) { io.make_folders(out) } else { io.make_private_folders(out) }
 }
 
 // Stops at the first batch that fails, so that the ledger has them in the order given.
@@ -156,11 +122,9 @@ fn seal(batches: [cli.File], options: Seal) -> u8 {
   }
 
   today = time.date(Clock.now())
-  check_apart(options.ledger, options.out)
+  folders.check_apart(options.ledger, options.out)
   for batch in batches {
-    _ = io.Folder.open_to_read(batch.path())  // A mistyped name fails before anything is anchored.
-    check_apart(batch, options.ledger)
-    check_apart(batch, options.out)
+    folders.check_batch(batch, options.ledger, options.out)
     _ = day_and_name(batch.path(), options.day, today) catch days.DayError(e) {
       return report_failure("{batch}: {e}")
     }
@@ -168,10 +132,7 @@ fn seal(batches: [cli.File], options: Seal) -> u8 {
 
   ledger_folder = options.ledger.path()
   out = options.out.path()
-  check_not_swapped(ledger_folder, out)
-  io.make_folders(ledger_folder)
-  io.sync_parent(ledger_folder)  // The runtime may have made it already, to grant it.
-  make_output_folder(out)
+  folders.prepare(ledger_folder, out)
 
   // Each append checks this again. Here it comes before a new ledger is begun or a batch is hashed.
   recorded = last_entry.load(io.Folder.open_to_read(out))
