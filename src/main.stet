@@ -11,6 +11,7 @@ import ./days
 import ./folders
 import ./last_entry
 import ./ledger { Entry, Ledger }
+import ./plans { Plan }
 import ./receipt_folders
 import ./receipts { Batch }
 import ./sealing
@@ -73,27 +74,17 @@ Seal is cli.Cli {
 const exit_no: u8 = 1
 const exit_failed: u8 = 2
 
-fn report_failure(message: Str) -> u8 {
-  io.report(exit_failed, "receipts: {system.unquoted_line(message)}")
-}
+// A failure that's reported under the name of the folder that it's about.
+type FolderFailure { folder: cli.File, reason: Text }
 
-// Returns the batch's day, and the name for its folder of receipts.
-fn day_and_name(folder: Path, choice: days.Choice?, today: Date) -> (Date?, Text) {
-  claim if succeeds and result is (day, _) {
-    any io.real_path(resolved) returned path {
-      resolved == folder and days.of_batch(path, choice, today) returned day
-    }
-  }
-
-  real_path = io.real_path(folder)
-  day = days.of_batch(real_path, choice, today)
-  (day, days.receipt_folder_name(real_path, day))
+FolderFailure is Shown {
+  fn text(self) -> LogLine { "{@folder}: {system.unquoted_line(@reason)}" }
 }
 
 // Stops at the first batch that fails, so that the ledger has them in the order given.
-fn seal(batches: [cli.File], options: Seal) -> u8 {
-  // Exit code 0 means that every batch was sealed.
-  claim if succeeds and result == 0 {
+fn seal(batches: [cli.File], options: Seal) {
+  // It only succeeds if every batch was sealed.
+  claim if succeeds {
     every batch in batches {
       any sealing.seal(_, plan, _) returned _ { plan.folder == batch.path() }
     }
@@ -111,49 +102,67 @@ fn seal(batches: [cli.File], options: Seal) -> u8 {
   // Every batch is checked against, and recorded in, the folder that --out names.
   claim before sealing.seal(out: folder) { folder == options.out.path() }
 
-  // Each batch is sealed with the day that was just decided from --day and its own folder.
+  // Each batch is sealed with the day that --day and its folder's real path give, as that path is
+  // when the batch's turn comes.
   claim before sealing.seal(_, plan, _) {
-    last day_and_name(plan.folder, options.day, _) returned (plan.day, plan.name)
+    Plan.new(plan.folder, options.day, _) returned plan
+      and last io.real_path(plan.folder) returned plan.real_path
   }
 
   // Nothing is anchored until every batch's day has been accepted.
   claim before sealing.seal {
-    every batch in batches { day_and_name(batch.path(), options.day, _) returned _ }
+    every batch in batches { Plan.new(batch.path(), options.day, _) returned _ }
   }
 
   today = time.date(Clock.now())
+  plans = check_and_plan(batches, options, today)
+  folders.prepare(options.ledger.path(), options.out.path())
+  var connection = connect(options)
+  for i, batch in batches {
+    plan = if plans[i].is_stale() { Plan(batch.path(), options.day, today) } else { plans[i] }
+    entry = sealing.seal(edit connection, plan, options.out.path()) catch e {
+      fail FolderFailure { folder: batch, reason: "{e}" }
+    }
+
+    io.write_stdout("{batch}: {describe_sealed(entry, plan.day)}\n")
+  }
+}
+
+// Returns a plan for each batch, unless any folder or day has to be refused.
+fn check_and_plan(batches: [cli.File], options: Seal, today: Date) -> List<Plan> {
+  claim if succeeds {
+    result.size == batches.size and every i, batch in batches {
+      plan = result[i]
+      plan.folder == batch.path() and Plan.new(batch.path(), options.day, _) returned plan
+    }
+  }
+
   folders.check_apart(options.ledger, options.out)
+  var plans = List<Plan>()
   for batch in batches {
     folders.check_batch(batch, options.ledger, options.out)
-    _ = day_and_name(batch.path(), options.day, today) catch days.DayError(e) {
-      return report_failure("{batch}: {e}")
+    plan = Plan(batch.path(), options.day, today) catch days.DayError(e) {
+      fail FolderFailure { folder: batch, reason: "{e}" }
     }
+
+    plans.push(plan)
   }
 
-  ledger_folder = options.ledger.path()
-  out = options.out.path()
-  folders.prepare(ledger_folder, out)
+  plans
+}
 
+fn connect(options: Seal) -> Connection {
   // Each append checks this again. Here it comes before a new ledger is begun or a batch is hashed.
-  recorded = last_entry.load(io.Folder.open_to_read(out))
-  var connection = Connection.open(ledger_folder, recorded) catch e {
-    return report_failure("{options.ledger}: {e}")
+  recorded = last_entry.load(io.Folder.open_to_read(options.out.path()))
+  Connection.open(options.ledger.path(), recorded) catch e {
+    fail FolderFailure { folder: options.ledger, reason: "{e}" }
   }
+}
 
-  for batch in batches {
-    (day, name) = day_and_name(batch.path(), options.day, today)
-    plan = sealing.Plan { folder: batch.path(), day, name }
-    entry = sealing.seal(edit connection, plan, out) catch e {
-      return report_failure("{batch}: {e}")
-    }
-
-    count = entry.anchor.batch_size.with_noun("document", "documents")
-    dated = if day is some(sealed) { ", day {sealed}" } else { "" }
-    root = codec.hex(entry.anchor.root)
-    io.write_stdout("{batch}: {count}{dated}, entry {entry.number}, root {root}\n")
-  }
-
-  0
+fn describe_sealed(entry: Entry, day: Date?) -> Text {
+  count = entry.anchor.batch_size.with_noun("document", "documents")
+  dated = if day is some(sealed) { ", day {sealed}" } else { "" }
+  "{count}{dated}, entry {entry.number}, root {codec.hex(entry.anchor.root)}"
 }
 
 fn verify(document: cli.File, receipt: cli.File, options: Verify) -> u8 {
@@ -177,9 +186,12 @@ fn verify(document: cli.File, receipt: cli.File, options: Verify) -> u8 {
 fn main() -> u8 {
   command = cli.read<Command>("receipts") catch e { return cli.report(e) }
   match command {
-    :seal(batches, options) => seal(batches, options)
+    :seal(batches, options) => {
+      seal(batches, options)
+      0
+    }
     :verify(document, receipt, options) => verify(document, receipt, options)
   } catch e {
-    report_failure("{e}")
+    io.report(exit_failed, "receipts: {system.unquoted_line("{e}")}")
   }
 }

@@ -2,11 +2,11 @@
 import error
 import io
 import system
-import time { Date }
 import ./connections { Connection }
 import ./documents
 import ./last_entry
 import ./ledger { Entry, Ledger }
+import ./plans { Plan }
 import ./receipt_folders
 import ./receipt_names
 import ./receipts { Anchor, Batch }
@@ -25,9 +25,6 @@ pub SealError is Shown {
     }
   }
 }
-
-// A batch that's to be sealed. Its receipts go in a new folder in the output folder, called `name`.
-pub data Plan { folder: Path, day: Date?, name: Text }
 
 pub fn seal(edit connection: Connection, plan: Plan, out: Path) -> Entry {
   // Every append is told of the run's previous entry, which this batch's then replaces.

@@ -27,7 +27,7 @@ fn seal_day(name: Str = "out") -> Entry {
   seal(edit connection, plan_for_day(name), ".")
 }
 
-fn plan_for_day(name: Str) -> Plan { Plan { folder: "day", day: none, name } }
+fn plan_for_day(name: Str) -> Plan { Plan { folder: "day", real_path: "/day", day: none, name } }
 
 fn expect_good_receipts(entry_number: Int) {
   :ok(some(entry)) =

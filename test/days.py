@@ -1,6 +1,6 @@
 #!/usr/bin/env python3
 """Runs the built program, $PROGRAM, on batches that have a day."""
-import json, os, subprocess
+import fcntl, json, os, subprocess, time
 from base64 import b64decode
 from hashlib import sha256
 from pathlib import Path
@@ -138,3 +138,22 @@ expect_sealed("leap", 5, "folder", "2020-02-29", "2020-02-29")
 expect_sealed("filed/0987-06-05", 1, "folder", "0987-06-05", "0987-06-05")
 expect_sealed("late", 2, "2020-02-29", "2020-02-29", "2020-02-29_late")
 expect_sealed("y" * 244, 3, "1968-02-29", "1968-02-29", "1968-02-29_" + "y" * 244)
+
+# A link may be pointed at another day's folder during a run. Its documents don't get the old day.
+for day in "2020-03-01", "2020-03-02":
+    write(f"filed/{day}/deed", f"filed on {day}")
+os.symlink("filed/2020-03-01", "current")
+os.mkdir("held")
+held = os.open("held", os.O_RDONLY)
+fcntl.flock(held, fcntl.LOCK_EX)  # The run waits for this at its first batch.
+command = [PROGRAM, "seal", "leap", "current", "--day", "folder", "--ledger", "new", "--out", "held"]
+clerk = subprocess.Popen(command, stdout=subprocess.PIPE, text=True)
+while not Path("new/anchors.ledger").exists():  # That's begun once every day has been accepted.
+    assert clerk.poll() is None
+    time.sleep(0.01)
+os.unlink("current")
+os.symlink("filed/2020-03-02", "current")
+os.close(held)
+assert "current: 1 document, day 2020-03-02, entry 2," in clerk.communicate(timeout=30)[0]
+done = run("verify", "current/deed", "held/2020-03-02/deed.receipt", "--against", "new", "--day", "2020-03-02")
+assert done.returncode == 0, done
