@@ -1,4 +1,5 @@
 import sha256 { sha256 }
+import ./receipt_files
 
 const friday = Date { year: 2026, month: 12, day: 18 }
 
@@ -62,7 +63,7 @@ test "a receipt can't claim another batch size, even one of the same height" {
   expect receipt.check(sha256("deed"), five().anchor()) == :other_batch_size
 }
 
-test "the longest receipt fits in the 4,096 bytes that verify claims to read" {
+test "the longest receipt fits in the bytes that verify claims to read" {
   receipt = Receipt {
     entry: Int.max_value(),
     batch_size: Size.largest(),
@@ -74,7 +75,7 @@ test "the longest receipt fits in the 4,096 bytes that verify claims to read" {
   }
 
   expect json.decode_strict<Receipt>(receipt.encode()) == receipt
-  expect "{receipt.encode()}\n".size <= 4096
+  expect "{receipt.encode()}\n".size <= receipt_files.max_issued_bytes
 }
 
 test "a receipt whose shape is wrong can't be read" {

@@ -7,6 +7,7 @@ import tasks
 import time { Date }
 import ./documents
 import ./ledger { Entry, Ledger }
+import ./receipt_files { NotAReceipt, max_issued_bytes }
 import ./receipts { EntryNumber, Receipt, Verdict }
 import ./tree
 
@@ -22,32 +23,13 @@ pub LedgerUnreadable is Shown {
   fn text(self) -> LogLine { "can't read the ledger: {system.unquoted_line(@message)}" }
 }
 
-// No receipt is near this size, and a document that's given in its place may be huge. Each CRLF
-// counts as one byte, so the file may be twice as large.
-const max_receipt_bytes = 1 << 20
-
-spec fn was_given(receipt: Receipt) -> Bool {
-  any io.read(_, _) returned contents {
-    json.decode_strict<Receipt>(contents.replace("\r\n", "\n"), _, _) returned receipt
-  }
-}
-
 pub fn verify(
   document: Path,
   receipt_file: Path,
   ledger_folder: grants.Readable,
   day: Date?,
 ) -> Answer {
-  // It reads only the document, the receipt and the ledger that it was given, and each only once.
-  claim before documents.hash_file(path) { path == document and documents.hash_file never called }
-  claim before io.read(path, _) { path == receipt_file and io.read never called }
-  claim before Ledger.find(folder, _) {
-    identical(folder, ledger_folder) and Ledger.find never called
-  }
-
-  claim never uses files except [documents.hash_file, io.read, Ledger.find]
-
-  // A forger never gets a yes.
+  // The main claim: a forger never gets a yes.
   claim if succeeds and result is :checked(receipt, entry, :yes) {
     Ledger.find(_, receipt.entry) returned :ok(some(entry))
       and any documents.hash_file(_) returned hash { receipt.replays_to(hash, entry.anchor.root) }
@@ -58,49 +40,38 @@ pub fn verify(
     receipt.day == asked
   }
 
-  // A good receipt gets nothing but a yes, since every other ending needs the grounds below.
+  // A good receipt gets nothing but a yes, since every other ending needs its grounds.
   claim if succeeds and result is :checked(receipt, entry, verdict) {
-    was_given(receipt)
-      and Ledger.find(_, receipt.entry) returned :ok(some(entry))
-      and any documents.hash_file(_) returned hash { receipt.deserves(verdict, hash, entry.anchor) }
+    earned(receipt, entry, verdict)
   }
 
   claim if succeeds and result is :other_day(receipt, entry, asked) {
-    day == asked
-      and receipt.day != asked
-      and was_given(receipt)
-      and Ledger.find(_, receipt.entry) returned :ok(some(entry))
-      and any documents.hash_file(_) returned hash { receipt.deserves(:yes, hash, entry.anchor) }
+    day == asked and receipt.day != asked and earned(receipt, entry, :yes)
   }
 
-  claim if succeeds and result is :no_such_entry(number) {
-    Ledger.find(_, number) returned :ok(none)
-      and any json.decode_strict<Receipt>(_, _, _) returned receipt { receipt.entry == number }
-  }
-
-  claim before io.read(_, max_bytes) { max_bytes >= 4096 }  // The longest path's receipt fits.
-  claim if succeeds and result is :not_a_receipt(_) {
-    io.read failed io.Error { reason: :too_large, .. }
-      or json.decode_strict<Receipt> failed _
-      or any io.read(_, _) returned contents { contents.replace("\r\n", "\n").size > 4096 }
-  }
-
+  claim if succeeds and result is :no_such_entry(number) { was_asked_for_and_missing(number) }
+  claim if succeeds and result is :not_a_receipt(_) { was_malformed_or_too_large() }
   claim if fails {
     documents.hash_file failed _ or io.read failed _ or find_entry failed _
   }
 
-  hash = documents.hash_file(document)
-  contents = io.read(
-    receipt_file,
-    2 * max_receipt_bytes,
-  ) catch io.Error { reason: :too_large, .. } {
-    return :not_a_receipt("it's too large")
+  // No receipt that was issued is too large to be read.
+  claim before io.read(_, max_bytes) { max_bytes >= max_issued_bytes }
+
+  // It reads only the document, the receipt and the ledger that it was given, and each only once.
+  claim before documents.hash_file(path) { path == document and documents.hash_file never called }
+  claim before io.read(path, _) { path == receipt_file and io.read never called }
+  claim before Ledger.find(folder, _) {
+    identical(folder, ledger_folder) and Ledger.find never called
   }
 
-  // JSON takes either line end, but a CR could change what's said to be wrong with it.
-  text = contents.replace("\r\n", "\n")
-  if text.size > max_receipt_bytes { return :not_a_receipt("it's too large") }
-  receipt = json.decode_strict<Receipt>(text) catch e { return :not_a_receipt("{e}") }
+  claim never uses files except [documents.hash_file, io.read, Ledger.find]
+
+  hash = documents.hash_file(document)
+  receipt = receipt_files.read(receipt_file) catch NotAReceipt(e) {
+    return :not_a_receipt(e.reason)
+  }
+
   entry = find_entry(ledger_folder, receipt.entry) else return :no_such_entry(receipt.entry)
   verdict = receipt.check(hash, entry.anchor)
   if verdict is :yes and day is some(asked) and receipt.day != asked {
@@ -108,6 +79,33 @@ pub fn verify(
   }
 
   :checked(receipt, entry, verdict)
+}
+
+// The receipt is the file's, the entry is the ledger's, and the verdict is right for the document.
+spec fn earned(receipt: Receipt, entry: Entry, verdict: Verdict) -> Bool {
+  was_read(receipt)
+    and Ledger.find(_, receipt.entry) returned :ok(some(entry))
+    and any documents.hash_file(_) returned hash { receipt.deserves(verdict, hash, entry.anchor) }
+}
+
+// The receipt is the one that a file held, once each CRLF was read as LF.
+spec fn was_read(receipt: Receipt) -> Bool {
+  any io.read(_, _) returned contents {
+    json.decode_strict<Receipt>(contents.replace("\r\n", "\n"), _, _) returned receipt
+  }
+}
+
+spec fn was_asked_for_and_missing(number: Int) -> Bool {
+  Ledger.find(_, number) returned :ok(none)
+    and any json.decode_strict<Receipt>(_, _, _) returned receipt { receipt.entry == number }
+}
+
+spec fn was_malformed_or_too_large() -> Bool {
+  json.decode_strict<Receipt> failed _
+    or io.read failed io.Error { reason: :too_large, .. }
+    or any io.read(_, _) returned contents {
+      contents.replace("\r\n", "\n").size > max_issued_bytes
+    }
 }
 
 // The task is isolated because the call panics if the library's process dies.
