@@ -4,78 +4,71 @@
 Both are really root. The first one's files are given another owner, and the runs have none of
 root's privileges, so that only their group lets the second clerk in.
 """
-import itertools, os, shutil, subprocess, sys
+import itertools, os, shutil, subprocess
 from concurrent.futures import ThreadPoolExecutor
 from pathlib import Path
+from program import Office, skip
 
-PROGRAM = os.environ["PROGRAM"]
 UNPRIVILEGED = ["setpriv", "--bounding-set=-all", "--inh-caps=-all"]
 RECEIPTS = ["box/will.receipt", "deed.receipt"]
 
 Path("probe").touch()
 needs = [["strace", "-o", os.devnull, "true"], [*UNPRIVILEGED, "true"], ["chown", "1000", "probe"]]
 if os.getuid() != 0 or not all(shutil.which(command[0]) and subprocess.run(command).returncode == 0 for command in needs):
-    Path(os.environ["SKIP_FILE"]).write_text("it needs root, strace and setpriv")
-    sys.exit()
+    skip("it needs root, strace and setpriv")
 
 os.umask(0o002)
-Path("mon/box").mkdir(parents=True)
-Path("mon/box/will").write_text("the will\n")
-Path("mon/deed").write_text("the deed\n")
 
 
-class Office:
-    """A ledger and an output folder that clerks share."""
+class SharedOffice(Office):
+    """An office whose clerks share its ledger and its output folder, and have the batch mon to seal."""
 
     def __init__(self, name):
-        self.top = Path(name)
-        self.ledger, self.out = self.top / "ledger", self.top / "out"
-        for folder in self.ledger, self.out:
-            folder.mkdir(parents=True)
+        super().__init__(name, {"mon/box/will": "the will\n", "mon/deed": "the deed\n"})
+        for folder in self.ledger_folder, self.out:
+            folder.mkdir()
             folder.chmod(0o2775)
 
-    def seal(self, *wrapper):
-        command = [*wrapper, *UNPRIVILEGED, PROGRAM, "seal", "mon", "--ledger", self.ledger, "--out", self.out]
-        return subprocess.run(command, capture_output=True, text=True, timeout=50)
+    def seal_mon(self, *wrapper):
+        return self.seal("mon", under=[*wrapper, *UNPRIVILEGED])
 
     def stop_a_seal(self, call, count):
         """Presses Ctrl-C at a run's nth such call. Returns false if it made fewer."""
-        trace = self.top / "trace"
-        self.seal("strace", "-o", trace, "-e", f"trace={call}", "-e", f"inject={call}:signal=INT:when={count}")
-        return "killed by SIGINT" in trace.read_text()
+        self.seal_mon("strace", "-o", "trace", "-e", f"trace={call}", "-e", f"inject={call}:signal=INT:when={count}")
+        return "killed by SIGINT" in (self.top / "trace").read_text()
 
     def change_clerks(self):
-        subprocess.run(["chown", "-R", "1000", self.ledger, self.out], check=True)
+        subprocess.run(["chown", "-R", "1000", self.ledger_folder, self.out], check=True)
 
     def entry_count(self):
-        return len((self.ledger / "anchors.ledger").read_text().splitlines())
+        return len(self.ledger.read_text().splitlines())
 
     def expect_receipts(self):
         folder = self.out / "mon"
         assert sorted(str(path.relative_to(folder)) for path in folder.rglob("*") if path.is_file()) == RECEIPTS
         for receipt in RECEIPTS:
-            files = [Path("mon", receipt).with_suffix(""), folder / receipt]
-            subprocess.run([*UNPRIVILEGED, PROGRAM, "verify", *files, "--against", self.ledger], check=True, capture_output=True)
+            done = self.verify("mon", receipt.removesuffix(".receipt"), under=UNPRIVILEGED)
+            assert done.returncode == 0, done
 
 
 # The first clerk is stopped at the first receipt, and the second's first try seals the batch.
-office = Office("ticket")
+office = SharedOffice("one-retry")
 assert office.stop_a_seal("pwrite64", 2)
 office.change_clerks()
 left = sorted(os.listdir(office.out))
 assert left == [".last-entry", ".partial-tree-of-mon"], left
-retry = office.seal()
+retry = office.seal_mon()
 assert (retry.returncode, retry.stderr) == (0, "") and "entry 2," in retry.stdout, retry
 assert sorted(os.listdir(office.out)) == [*left, "mon"]
 office.expect_receipts()
 
 # Of several clerks who retry at once, one seals it, and the others leave nothing behind.
 for n in range(5):
-    office = Office(f"at-once-{n}")
+    office = SharedOffice(f"at-once-{n}")
     assert office.stop_a_seal("pwrite64", 2)
     office.change_clerks()
     with ThreadPoolExecutor(4) as pool:
-        retries = list(pool.map(lambda _: office.seal(), range(4)))
+        retries = list(pool.map(lambda _: office.seal_mon(), range(4)))
     assert sorted(retry.returncode for retry in retries) == [0, 2, 2, 2], retries
     assert sorted(os.listdir(office.out)) == [*left, "mon"]
     office.expect_receipts()
@@ -91,7 +84,7 @@ def stop_and_retry(office, call, count, is_second_stop, changes_clerks):
         office.change_clerks()
 
     if not (office.out / "mon").exists():
-        retry = office.seal()
+        retry = office.seal_mon()
         assert retry.returncode == 0 and f"entry {office.entry_count()}," in retry.stdout, (office.top, retry.stderr)
     office.expect_receipts()
     return was_stopped
@@ -102,5 +95,5 @@ def stop_and_retry(office, call, count, is_second_stop, changes_clerks):
 calls = ["flock", "pwrite64", "fsync", "/^rename", "mkdirat", "unlinkat"]
 for call, *how in itertools.product(calls, [False, True], [False, True]):
     name = "-".join(map(str, [call.strip("/^"), *how]))
-    stops = next(n for n in itertools.count() if not stop_and_retry(Office(f"{name}-{n + 1}"), call, n + 1, *how))
+    stops = next(n for n in itertools.count() if not stop_and_retry(SharedOffice(f"{name}-{n + 1}"), call, n + 1, *how))
     assert stops > 0, f"no run made the call {call}"

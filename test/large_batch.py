@@ -3,12 +3,11 @@
 
 The replay follows README.md's "Formats" and shares no code with the program.
 """
-import json, os, subprocess, time, zlib
+import json, os, time, zlib
 from base64 import b64decode
 from hashlib import sha256
 from pathlib import Path
-
-PROGRAM = os.environ["PROGRAM"]
+from program import run, write
 
 odd_names = ["two\nlines", "café", os.fsdecode(b"not-utf8-\xff"), "-n", "a\\b", ".git/HEAD", "x" * 247]
 contents = {name: b"odd" for name in odd_names}
@@ -17,11 +16,11 @@ for n in range(10_001 - len(contents)):
     contents[f"box-{n % 7}/{n}"] = b"page" * (n % 1000)  # Some are empty, and all are duplicates.
 
 for name, data in contents.items():
-    Path("day", name).parent.mkdir(parents=True, exist_ok=True)
-    Path("day", name).write_bytes(data)
+    write(Path("day", name), data)
 
 started = int(time.time())
-subprocess.run([PROGRAM, "seal", "day", "--ledger", "ledger", "--out", "out"], check=True)
+done = run("seal", "day", "--ledger", "ledger", "--out", "out")
+assert done.returncode == 0, done
 
 [line] = Path("ledger/anchors.ledger").read_bytes().splitlines()
 number, batch_size, seconds, root, crc = line.split()
@@ -56,11 +55,10 @@ for bit in range(128):
 sealed_at = time.strftime("%Y-%m-%dT%H:%M:%S.000Z", time.gmtime(int(seconds)))
 for name in odd_names + ["scan"]:
     files = [f"day/{name}", f"out/day/{name}.receipt"]
-    answer = subprocess.check_output([PROGRAM, "verify", *files, "--against", "ledger"], text=True)
+    done = run("verify", *files, "--against", "ledger")
     position = json.loads(Path(files[1]).read_bytes())["position"]
-    assert answer == f"yes: position {position} of 10001 in entry 1, sealed at {sealed_at}\n"
+    assert (done.returncode, done.stdout) == (0, f"yes: position {position} of 10001 in entry 1, sealed at {sealed_at}\n")
 
 # A large document that's given in place of its receipt isn't read whole.
-swapped = [PROGRAM, "verify", "out/day/scan.receipt", "day/scan", "--against", "ledger"]
-run = subprocess.run(swapped, capture_output=True, text=True)
-assert (run.returncode, run.stdout) == (1, "no: that isn't a valid receipt: it's too large\n")
+done = run("verify", "out/day/scan.receipt", "day/scan", "--against", "ledger")
+assert (done.returncode, done.stdout) == (1, "no: that isn't a valid receipt: it's too large\n")

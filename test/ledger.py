@@ -1,25 +1,23 @@
 #!/usr/bin/env python3
 """Damages and shares the ledger's real file, and runs the built program, $PROGRAM, on it."""
-import os, re, subprocess, zlib
-from pathlib import Path
+import re
+from ledger_lines import LINE_BYTES, make_line
+from program import Office, start
 
-PROGRAM = os.environ["PROGRAM"]
-LEDGER = Path("ledger/anchors.ledger")
-LINE_BYTES = 137
+office = Office(".")
+LEDGER = office.ledger
 
 
 def rewrite(contents):
     """Changes the ledger, and has the output folder forget it, so that only the ledger can object."""
     LEDGER.write_bytes(contents)
-    Path("out/.last-entry").unlink(missing_ok=True)
+    office.last_entry.unlink(missing_ok=True)
 
 
 def start_seal(*batches):
     for batch in batches:
-        Path(batch).mkdir()
-        Path(batch, "deed").write_text(batch)
-    command = [PROGRAM, "seal", *batches, "--ledger", "ledger", "--out", "out"]
-    return subprocess.Popen(command, stdout=subprocess.PIPE, stderr=subprocess.PIPE, text=True)
+        office.file_batch(batch)
+    return start("seal", *batches, "--ledger", office.ledger_folder, "--out", office.out)
 
 
 def entries_of(process):
@@ -28,13 +26,8 @@ def entries_of(process):
     return [int(number) for number in re.findall(r"entry (\d+)", output)]
 
 
-def verify(batch):
-    command = [PROGRAM, "verify", f"{batch}/deed", f"out/{batch}/deed.receipt", "--against", "ledger"]
-    return subprocess.run(command, capture_output=True, text=True)
-
-
 def expect_damaged(batch, number):
-    run = verify(batch)
+    run = office.verify(batch)
     assert run.returncode == 2 and f"entry {number} is damaged" in run.stderr, run
 
 
@@ -46,15 +39,14 @@ assert len(intact) == 2 * LINE_BYTES
 for at in range(LINE_BYTES):
     LEDGER.write_bytes(intact[:at] + bytes([intact[at] ^ 1]) + intact[at + 1 :])
     expect_damaged("first", 1)
-    assert verify("second").returncode == 0
+    assert office.verifies("second")
 
 LEDGER.write_bytes(intact[LINE_BYTES:] + intact[:LINE_BYTES])
 expect_damaged("first", 1)
 
 # A number that's out of range is damage too, even under a good CRC.
 for batch_size, seconds in [(0, 0), (2**56 + 1, 0), (1, 2**62), (1, 2**64 - 1)]:
-    fields = f"{1:020} {batch_size:020} {seconds:020} {'ab' * 32}"
-    LEDGER.write_text(f"{fields} {zlib.crc32(fields.encode()):08x}\n")
+    LEDGER.write_bytes(make_line(1, batch_size, seconds))
     expect_damaged("first", 1)
 
 # Whatever a crash left of entry 2 stays, and its number isn't given to another batch.
@@ -65,7 +57,7 @@ for case, tail in enumerate([second_line[:1], second_line[:70], second_line[:-2]
     expect_damaged("second", 2)
     assert entries_of(start_seal(f"after-{case}")) == [3]
     assert LEDGER.read_bytes().startswith(before)
-    assert verify("first").returncode == 0 and verify(f"after-{case}").returncode == 0
+    assert office.verifies("first") and office.verifies(f"after-{case}")
     expect_damaged("second", 2)
 
 # Nothing is appended once an entry has moved, since the next line's number may be taken already.
@@ -89,23 +81,23 @@ for case, edited in enumerate(edits):
     errors = clerk.communicate(timeout=60)[1]
     reason = "CRLF" if edited.endswith(b"\r\n") else "is out of place"
     assert clerk.returncode == 2 and reason in errors, (case, errors)
-    assert LEDGER.read_bytes() == edited and not Path(f"out/edited-{case}").exists(), case
+    assert LEDGER.read_bytes() == edited and not (office.out / f"edited-{case}").exists(), case
 
 # A copy that has lost its first line still has entry 6, unlike one that's only old.
 for tail in [b"", lines[0][:70]]:
     LEDGER.write_bytes(six[2 * LINE_BYTES :] + tail)
-    run = verify("sixth")
+    run = office.verify("sixth")
     assert run.returncode == 2 and "entry 6 is out of place" in run.stderr, run
 
     LEDGER.write_bytes(six[: 4 * LINE_BYTES] + tail)
-    run = verify("sixth")
+    run = office.verify("sixth")
     assert (run.returncode, run.stdout) == (1, "no: this ledger has no entry 6\n"), run
 
 # Damage that moves nothing doesn't stop the sealing, and nor does a line that only lacks its end.
 for case, before in enumerate([six.replace(b"\n", b" "), bytes(len(six)), six[:-1]]):
     rewrite(before)
     assert entries_of(start_seal(f"unmoved-{case}")) == [7]
-    assert LEDGER.read_bytes().startswith(before) and verify(f"unmoved-{case}").returncode == 0
+    assert LEDGER.read_bytes().startswith(before) and office.verifies(f"unmoved-{case}")
 
 # Several clerks append at the same time.
 rewrite(intact)
@@ -113,5 +105,5 @@ work = [[f"clerk-{clerk}-{day}" for day in range(15)] for clerk in range(4)]
 clerks = [start_seal(*batches) for batches in work]
 assert sorted(number for clerk in clerks for number in entries_of(clerk)) == list(range(3, 63))
 assert LEDGER.read_bytes().startswith(intact)
-assert all(verify(batch).returncode == 0 for batches in work for batch in batches)
-assert Path("out/.last-entry").read_bytes() == LEDGER.read_bytes()[-LINE_BYTES:]
+assert all(office.verifies(batch) for batches in work for batch in batches)
+assert office.last_entry.read_bytes() == LEDGER.read_bytes()[-LINE_BYTES:]

@@ -1,38 +1,8 @@
 #!/usr/bin/env python3
 """Has the ledger lose entries between runs of the built program, $PROGRAM."""
-import os, random, shutil, subprocess
-from pathlib import Path
-
-PROGRAM = os.environ["PROGRAM"]
-LINE_BYTES = 137
-
-
-class Office:
-    """A folder with a ledger, an output folder and the batches that have been filed."""
-
-    def __init__(self, name):
-        self.top = Path(name)
-        self.ledger, self.out = self.top / "ledger/anchors.ledger", self.top / "issued"
-
-    def run(self, *arguments):
-        return subprocess.run([PROGRAM, *arguments], cwd=self.top, capture_output=True, text=True, timeout=50)
-
-    def write(self, name, text):
-        (self.top / name).parent.mkdir(parents=True, exist_ok=True)
-        (self.top / name).write_text(text)
-
-    def seal(self, batch, ledger="ledger", out="issued"):
-        self.write(f"{batch}/deed", batch)
-        return self.run("seal", batch, "--ledger", ledger, "--out", out)
-
-    def ledger_bytes(self):
-        return self.ledger.read_bytes() if self.ledger.exists() else b""
-
-    def output(self):
-        return {path: path.is_file() and path.read_bytes() for path in self.out.rglob("*")}
-
-    def verifies(self, batch):
-        return self.run("verify", f"{batch}/deed", f"issued/{batch}/deed.receipt", "--against", "ledger").returncode == 0
+import os, random, shutil
+from ledger_lines import LINE_BYTES
+from program import Office
 
 
 def expect_sealed(run, number):
@@ -46,38 +16,38 @@ def expect_lost(run, number):
 
 # A backup is restored, the ledger is deleted, or its name is mistyped.
 office = Office("week")
-expect_sealed(office.seal("monday"), 1)
+expect_sealed(office.file_and_seal("monday"), 1)
 backup = office.ledger.read_bytes()
-expect_sealed(office.seal("tuesday"), 2)
+expect_sealed(office.file_and_seal("tuesday"), 2)
 intact = office.ledger.read_bytes()
 
 office.ledger.write_bytes(backup)
-expect_lost(office.seal("wednesday"), 2)
+expect_lost(office.file_and_seal("wednesday"), 2)
 assert office.ledger.read_bytes() == backup
-expect_lost(office.seal("tuesday"), 2)  # This matters more than that it has receipts already.
-shutil.rmtree(office.ledger.parent)
-expect_lost(office.seal("wednesday"), 2)
+expect_lost(office.file_and_seal("tuesday"), 2)  # This matters more than that it has receipts already.
+shutil.rmtree(office.ledger_folder)
+expect_lost(office.file_and_seal("wednesday"), 2)
 assert not office.ledger.exists(), "an empty ledger was begun in its place"
 office.ledger.write_bytes(intact)
-expect_lost(office.seal("wednesday", ledger="legder"), 2)
+expect_lost(office.file_and_seal("wednesday", ledger="legder"), 2)
 
-expect_sealed(office.seal("wednesday"), 3)
+expect_sealed(office.file_and_seal("wednesday"), 3)
 assert all(office.verifies(batch) for batch in ["monday", "tuesday", "wednesday"])
-assert (office.out / ".last-entry").read_bytes() == office.ledger.read_bytes()[2 * LINE_BYTES :]
+assert office.last_entry.read_bytes() == office.ledger.read_bytes()[2 * LINE_BYTES :]
 
 # An output folder from an earlier version gains the file.
-(office.out / ".last-entry").unlink()
-expect_sealed(office.seal("thursday"), 4)
-assert (office.out / ".last-entry").read_bytes() == office.ledger.read_bytes()[3 * LINE_BYTES :]
+office.last_entry.unlink()
+expect_sealed(office.file_and_seal("thursday"), 4)
+assert office.last_entry.read_bytes() == office.ledger.read_bytes()[3 * LINE_BYTES :]
 
 # Reading a named pipe would hang.
-(office.out / ".last-entry").unlink()
-os.mkfifo(office.out / ".last-entry")
-run = office.seal("friday")
+office.last_entry.unlink()
+os.mkfifo(office.last_entry)
+run = office.file_and_seal("friday")
 assert run.returncode == 2 and "issued/.last-entry" in run.stderr, run
 assert len(office.ledger_bytes()) == 4 * LINE_BYTES
 
-# The ticket's cases, with the files of an office that had sealed two batches.
+# The same with fixed files, from an office that had sealed two batches.
 FIRST = "00000000000000000001 00000000000000000001 00000000001799053200 e7249d6ef8d2bbcfa1da8aa4befffefc6190d73f73b1490fd44c0354881fffff 2d1952ad\n"
 SECOND = "00000000000000000002 00000000000000000002 00000000001799139600 3ace5a7c54ccaeb018d593e1068863db37b9e316faddd5e09929bc5fa6db2c2f c5713055\n"
 OTHER_SECOND = "00000000000000000002 00000000000000000002 00000000001799139600 11669b89b5d02218279e4bc1ff7859893b3e68bd80b46d20391f72798e56b970 482e8e22\n"
@@ -102,10 +72,10 @@ for case, (ledger, recorded, batch, ledger_option, named, answer) in enumerate(c
     if recorded:
         office.write("issued/.last-entry", recorded)
     output = office.output()
-    run = office.seal(batch, ledger=ledger_option)
+    run = office.file_and_seal(batch, ledger=ledger_option)
     assert (run.returncode, run.stdout) == (2, "") and named in run.stderr, run
     assert (office.ledger.read_text(), office.output()) == (ledger, output), case
-    run = office.run("verify", "tuesday/lease", "issued/tuesday/lease.receipt", "--against", "ledger")
+    run = office.verify("tuesday", "lease")
     assert run.stdout == answer, run
 
 
@@ -116,7 +86,7 @@ def line_at(ledger, number):
 def play_history(seed):
     """Whatever befalls the ledger, a seal goes ahead exactly if the folder's newest entry is in place."""
     draw, office = random.Random(seed), Office(f"history-{seed}")
-    expect_sealed(office.seal("first"), 1)
+    expect_sealed(office.file_and_seal("first"), 1)
     newest, good = 1, office.ledger_bytes()  # the folder's newest entry, and the ledger as of then
     backups, refusals = [b"", good], 0
 
@@ -139,7 +109,7 @@ def play_history(seed):
         lambda: rewrite(lambda ledger: ledger[: draw.randrange(len(ledger))]),
         lambda: rewrite(flip_bit),
         lambda: rewrite(lambda ledger: ledger + b"0" * draw.randrange(1, LINE_BYTES - 1)),  # a torn write
-        lambda: office.seal("other", out=f"elsewhere-{draw.getrandbits(64)}"),  # another clerk
+        lambda: office.file_and_seal("other", out=f"elsewhere-{draw.getrandbits(64)}"),  # another clerk
         move_receipts_away,
     ]
     for day in range(25):
@@ -149,7 +119,7 @@ def play_history(seed):
             event()
 
         ledger, output = office.ledger_bytes(), office.output()
-        run = office.seal(f"day-{day}")
+        run = office.file_and_seal(f"day-{day}")
         if line_at(ledger, newest) == line_at(good, newest):
             good = office.ledger_bytes()
             number = len(good) // LINE_BYTES

@@ -1,15 +1,14 @@
 #!/usr/bin/env python3
 """Kills the ledger library, or cuts or replaces its file, during runs of the built program, $PROGRAM."""
-import fcntl, itertools, os, signal, subprocess, sys, time
+import fcntl, itertools, os, signal, subprocess, time
 from contextlib import contextmanager
 from pathlib import Path
+import program
 
-PROGRAM = os.environ["PROGRAM"]
 BATCHES = ["mon", "tue"]
 
 if not Path("/proc/locks").exists():
-    Path(os.environ["SKIP_FILE"]).write_text("it finds the library's process in Linux's /proc")
-    sys.exit()
+    program.skip("it finds the library's process in Linux's /proc")
 
 
 def wait_for(find):
@@ -42,13 +41,13 @@ def waiters(file):
             yield int(fields[5])
 
 
-class Run:
+class BlockedSeal:
     """A seal whose first append waits, because this script holds the ledger's lock.
 
     With `lease`, it waits to open the ledger instead, until this script closes that.
     """
 
-    def __init__(self, name, lease=False, stdout=None):
+    def __init__(self, name, lease=False, stdout=subprocess.DEVNULL):
         self.folder, self.out, self.killed = Path(name, "ledger"), Path(name, "out"), set()
         self.folder.mkdir(parents=True)
         self.ledger = open(self.folder / "anchors.ledger", "x")
@@ -56,8 +55,7 @@ class Run:
             take_lease(self.ledger)
         else:
             fcntl.flock(self.ledger, fcntl.LOCK_EX)
-        command = [PROGRAM, "seal", *BATCHES, "--ledger", self.folder, "--out", self.out]
-        self.process = subprocess.Popen(command, stdout=stdout, stderr=subprocess.PIPE, text=True)
+        self.process = program.start("seal", *BATCHES, "--ledger", self.folder, "--out", self.out, stdout=stdout)
 
     def waiting_library(self):
         for pid in waiters(self.ledger):
@@ -94,12 +92,12 @@ class Run:
         assert self.entry_count() == len(BATCHES) + other_entries
         for batch in BATCHES:
             files = [f"{batch}/deed", self.out / batch / "deed.receipt"]
-            subprocess.run([PROGRAM, "verify", *files, "--against", self.folder], check=True)
+            program.run("verify", *files, "--against", self.folder).check_returncode()
 
 
 @contextmanager
 def blocked_run(name, **options):
-    run = Run(name, **options)
+    run = BlockedSeal(name, **options)
     try:
         yield run
     finally:
@@ -122,8 +120,7 @@ def run_between_batches(name, earlier_lines=""):
 
 
 for batch in BATCHES:
-    Path(batch).mkdir()
-    Path(batch, "deed").write_text(batch)
+    program.write(f"{batch}/deed", batch)
 
 with blocked_run("dies-twice-during-an-append") as run:
     run.kill(wait_for(run.waiting_library))
@@ -174,8 +171,7 @@ with run_between_batches("dies-between-batches") as run:
 with open("dies-between-batches/ledger/anchors.ledger") as ledger:
     take_lease(ledger)
     files = ["mon/deed", "dies-between-batches/out/mon/deed.receipt"]
-    command = [PROGRAM, "verify", *files, "--against", "dies-between-batches/ledger"]
-    verifier = subprocess.Popen(command, stdout=subprocess.PIPE, stderr=subprocess.PIPE, text=True)
+    verifier = program.start("verify", *files, "--against", "dies-between-batches/ledger")
     library = wait_for(lambda: next((pid for pid in waiters(ledger) if is_below(pid, verifier.pid)), None))
     os.kill(library, signal.SIGKILL)
     answer, errors = verifier.communicate(timeout=30)
@@ -224,7 +220,7 @@ def replace(path, text):
 def seal_as_another_clerk(path, count):
     for n in range(count):
         out = path.parent.parent / f"other-{n}"
-        subprocess.run([PROGRAM, "seal", "mon", "--ledger", path.parent, "--out", out], check=True)
+        program.run("seal", "mon", "--ledger", path.parent, "--out", out).check_returncode()
 
 
 def refill(path, count):
@@ -273,12 +269,10 @@ for restarts in [False, True]:
 
 def start_colleague(run):
     """Another clerk's seal, into the same ledger and the same output folder."""
-    command = [PROGRAM, "seal", "wed", "--ledger", run.folder, "--out", run.out]
-    return subprocess.Popen(command, stderr=subprocess.PIPE, text=True)
+    return program.start("seal", "wed", "--ledger", run.folder, "--out", run.out)
 
 
-Path("wed").mkdir()
-Path("wed/deed").write_text("wed")
+program.write("wed/deed", "wed")
 
 # The ledger keeps this run's entry, but loses one that a colleague has sealed into the folder since.
 with run_between_batches("loses-a-colleagues-entry") as run:

@@ -1,37 +1,21 @@
 #!/usr/bin/env python3
 """Gives the built program, $PROGRAM, a ledger's folder for its output, and the other way round."""
-import itertools, os, subprocess
-from pathlib import Path
-
-PROGRAM = os.environ["PROGRAM"]
+import itertools, os
+from program import Office
 
 
-def write(top, files):
-    for name, text in files.items():
-        (top / name).parent.mkdir(parents=True, exist_ok=True)
-        (top / name).write_text(text)
-
-
-def files_in(top):
-    return {path: path.read_bytes() for path in top.rglob("*") if path.is_file()}
-
-
-def run(top, *arguments):
-    return subprocess.run([PROGRAM, *arguments], cwd=top, capture_output=True, text=True, timeout=50)
-
-
-def expect_refused(top, batch, ledger, out, found):
-    before = files_in(top)
-    done = run(top, "seal", batch, "--ledger", ledger, "--out", out)
-    assert (done.returncode, done.stdout) == (2, "") and files_in(top) == before, done
+def expect_refused(office, ledger, out, found):
+    before = office.files()
+    done = office.seal("wednesday", ledger=ledger, out=out)
+    assert (done.returncode, done.stdout) == (2, "") and office.files() == before, done
     assert all(words in done.stderr for words in [*found, "--ledger", "--out", "swapped"]), done
 
 
-# The ticket's cases, with the files of an office that had sealed two batches.
+# The files of an office that had sealed two batches.
 FIRST = "00000000000000000001 00000000000000000002 00000000001797267600 c6f2e9c71920d0b44f83d1ce26527f31662656e99b8bf2603300badee648eb64 7c932e37\n"
 SECOND = "00000000000000000002 00000000000000000002 00000000001797354000 1e053523fa6d12cfba4c68d5aeba527b02aa885f4594e8d1bf4e14792d2b46ed 24c92e55\n"
 LEASE_RECEIPT = '{"entry":2,"batch_size":2,"position":0,"salt":"EREREREREREREREREREREQ==","siblings":["eMIvuD1e4ZF9kWDrAu6jQ3HALj2Z4xTlgvUHZ3jUYeo="],"marks":["PcyASA=="]}\n'
-OFFICE = {
+FILES = {
     "tuesday/lease": "the lease\n",
     "wednesday/permit": "the permit\n",
     "ledger/anchors.ledger": FIRST + SECOND,
@@ -43,46 +27,41 @@ for ledger, out, found in [
     ("issued", "fresh", ["issued/.last-entry"]),
     ("fresh", "ledger", ["ledger/anchors.ledger"]),
 ]:
-    top = Path(f"{ledger}-{out}")
-    write(top, OFFICE)
-    expect_refused(top, "wednesday", ledger, out, found)
+    expect_refused(Office(f"{ledger}-{out}", FILES), ledger, out, found)
 
 # Folders that an earlier version mixed up are refused either way round, but still serve a verifier.
-top = Path("mixed-up")
-write(top, OFFICE | {"issued/anchors.ledger": FIRST, "ledger/.last-entry": FIRST})
-expect_refused(top, "wednesday", "ledger", "issued", ["ledger/.last-entry", "issued/anchors.ledger"])
-expect_refused(top, "wednesday", "issued", "ledger", ["issued/.last-entry", "ledger/anchors.ledger"])
-done = run(top, "verify", "tuesday/lease", "issued/tuesday/lease.receipt", "--against", "ledger")
+office = Office("mixed-up", FILES | {"issued/anchors.ledger": FIRST, "ledger/.last-entry": FIRST})
+expect_refused(office, "ledger", "issued", ["ledger/.last-entry", "issued/anchors.ledger"])
+expect_refused(office, "issued", "ledger", ["issued/.last-entry", "ledger/anchors.ledger"])
+done = office.verify("tuesday", "lease")
 assert done.returncode == 0, done
 
 # A link counts as a file, wherever it leads.
-top = Path("linked")
-write(top, OFFICE)
-(top / "issued/anchors.ledger").symlink_to("../ledger/anchors.ledger")
-expect_refused(top, "wednesday", "ledger", "issued", ["issued/anchors.ledger"])
+office = Office("linked", FILES)
+(office.out / "anchors.ledger").symlink_to("../ledger/anchors.ledger")
+expect_refused(office, "ledger", "issued", ["issued/anchors.ledger"])
 
 # Only a file counts, and only directly in the folder.
-top = Path("lookalikes")
-write(top, OFFICE | {"anchors.ledger/deed": "", "ledger/.last-entry/.last-entry": "", "issued/old/anchors.ledger": FIRST})
+office = Office("lookalikes", FILES | {"anchors.ledger/deed": "", "ledger/.last-entry/.last-entry": "", "issued/old/anchors.ledger": FIRST})
 for batch in "anchors.ledger", "wednesday":
-    done = run(top, "seal", batch, "--ledger", "ledger", "--out", "issued")
+    done = office.seal(batch)
     assert done.returncode == 0, done
 
 # Whichever folders a clerk names, run after run, no folder ever holds both a ledger and receipts.
 pairs = list(itertools.permutations("abc", 2))
 for history in itertools.product(pairs[:1], pairs, pairs):
-    top = Path("-".join(ledger + out for ledger, out in history))
+    office = Office("-".join(ledger + out for ledger, out in history))
     ledger_of = {}  # each output folder that's in use, and the ledger that it serves
     for day, (ledger, out) in enumerate(history):
-        write(top, {f"day-{day}/deed": "the deed\n"})
-        before = files_in(top)
-        done = run(top, "seal", f"day-{day}", "--ledger", ledger, "--out", out)
-        for path in top.glob("*/anchors.ledger"):
+        office.file_batch(f"day-{day}")
+        before = office.files()
+        done = office.seal(f"day-{day}", ledger=ledger, out=out)
+        for path in office.top.glob("*/anchors.ledger"):
             assert os.listdir(path.parent) == [path.name], f"{path.parent} would give verifiers more than a ledger"
 
         changes_a_role = ledger in ledger_of or out in ledger_of.values()
         assert ("swapped" in done.stderr) == changes_a_role, (history, done)
         if changes_a_role or ledger_of.setdefault(out, ledger) != ledger:
-            assert done.returncode == 2 and files_in(top) == before, (history, done)
+            assert done.returncode == 2 and office.files() == before, (history, done)
         else:
             assert done.returncode == 0, (history, done)
