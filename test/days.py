@@ -1,23 +1,13 @@
 #!/usr/bin/env python3
 """Runs the built program, $PROGRAM, on batches that have a day."""
-import fcntl, json, os, subprocess, time
+import fcntl, json, os, time
 from base64 import b64decode
 from hashlib import sha256
 from pathlib import Path
+from copies import no, verify, yes
+from program import run, start, write
 
-PROGRAM = os.environ["PROGRAM"]
-
-
-def write(path, text):
-    Path(path).parent.mkdir(parents=True, exist_ok=True)
-    Path(path).write_text(text)
-
-
-def run(*args):
-    return subprocess.run([PROGRAM, *args], capture_output=True, text=True, timeout=60)
-
-
-# The owner made this ledger and these receipts. Entry 1 has no day, and was sealed on 2026-12-17.
+# A ledger, and a receipt for each of its entries. Entry 1 has no day, and was sealed on 2026-12-17.
 LEDGER = """\
 00000000000000000001 00000000000000000002 00000000001797526800 47c3231aa515d4e8de9f905d4a4b0cec124969cf846afb04e5bddd353fd7ba2d 3bc39afd
 00000000000000000002 00000000000000000003 00000000001797843600 2488c321c858c280f4bf1210e419045da0d93e5a50215e54f1d8ad94d702aa2f 00350e63
@@ -29,50 +19,40 @@ EMPTY = '{"entry":3,"batch_size":1,"position":0,"salt":"EixZcIO9Q4t/bXKvddAllA==
 write("ledger/anchors.ledger", LEDGER)
 
 
-def verify(document, receipt, day=None):
-    write("document", document)
-    write("document.receipt", receipt)
-    asked = [] if day is None else ["--day", day]
-    done = run("verify", "document", "document.receipt", "--against", "ledger", *asked)
-    return done.returncode, done.stdout
-
-
-def yes(text):
-    return 0, f"yes: {text}\n"
-
-
-def no(text):
-    return 1, f"no: {text}\n"
+def ask(document, receipt, day=None):
+    """Verifies against the ledger as it is now, with --day if there's a day."""
+    options = [] if day is None else ["--day", day]
+    return verify(document.encode(), receipt.encode(), Path("ledger/anchors.ledger").read_bytes(), *options)
 
 
 friday = yes("position 2 of 3 in entry 2, day 2026-12-18, sealed at 2026-12-21T09:00:00.000Z")
-assert verify("the will\n", WILL) == friday
-assert verify("the will\n", WILL, "2026-12-18") == friday
-assert verify("", EMPTY, "1968-02-29") == yes("position 0 of 1 in entry 3, day 1968-02-29, sealed at 2026-12-22T10:00:00.000Z")
-assert verify("an old deed\n", DEED) == yes("position 0 of 2 in entry 1, sealed at 2026-12-17T17:00:00.000Z")
+assert ask("the will\n", WILL) == friday
+assert ask("the will\n", WILL, "2026-12-18") == friday
+assert ask("", EMPTY, "1968-02-29") == yes("position 0 of 1 in entry 3, day 1968-02-29, sealed at 2026-12-22T10:00:00.000Z")
+assert ask("an old deed\n", DEED) == yes("position 0 of 2 in entry 1, sealed at 2026-12-17T17:00:00.000Z")
 
 # The sealing time never stands in for a day.
-assert verify("the will\n", WILL, "2026-12-21") == no("entry 2 is for 2026-12-18, not 2026-12-21")
-assert verify("an old deed\n", DEED, "2026-12-17") == no("entry 1 was sealed without a day")
+assert ask("the will\n", WILL, "2026-12-21") == no("entry 2 is for 2026-12-18, not 2026-12-21")
+assert ask("an old deed\n", DEED, "2026-12-17") == no("entry 1 was sealed without a day")
 
 # Every other no stands, whichever day is asked about.
 for day in None, "2026-12-17", "2026-12-18":
     changed = WILL.replace("2026-12-18", "2026-12-17")
     removed = WILL.replace(',"day":"2026-12-18"', "")
     added = DEED.replace("}", ',"day":"2026-12-17"}')
-    assert verify("the will\n", changed, day) == no("the path stops matching at level 2 (the root)")
-    assert verify("the will\n", removed, day) == no("the path stops matching at level 2 (the root)")
-    assert verify("an old deed\n", added, day) == no("the path stops matching at level 1 (the root)")
-    assert verify("a forgery\n", WILL, day) == no("the path stops matching at level 0 (the document)")
-    assert verify("the will\n", WILL.replace('"entry":2', '"entry":4'), day) == no("this ledger has no entry 4")
-    assert verify("the will\n", WILL.replace('"entry":2', '"entry":1'), day) == no("the receipt is for a batch of 3, but entry 1 has 2")
+    assert ask("the will\n", changed, day) == no("the path stops matching at level 2 (the root)")
+    assert ask("the will\n", removed, day) == no("the path stops matching at level 2 (the root)")
+    assert ask("an old deed\n", added, day) == no("the path stops matching at level 1 (the root)")
+    assert ask("a forgery\n", WILL, day) == no("the path stops matching at level 0 (the document)")
+    assert ask("the will\n", WILL.replace('"entry":2', '"entry":4'), day) == no("this ledger has no entry 4")
+    assert ask("the will\n", WILL.replace('"entry":2', '"entry":1'), day) == no("the receipt is for a batch of 3, but entry 1 has 2")
 
-    code, answer = verify("the will\n", WILL.replace("2026-12-18", "2026-02-29"), day)
+    code, answer = ask("the will\n", WILL.replace("2026-12-18", "2026-02-29"), day)
     assert code == 1 and answer.startswith("no: that isn't a valid receipt: "), answer
 
 NOT_DAYS = ["", "2026-02-29", "2026-12-8", "2026/12/18", "20261218", " 2026-12-18", "2026-12-18\n", "2026-12-18T00:00:00Z", "20805", "Folder"]
 for day in NOT_DAYS + ["folder"]:
-    assert verify("the will\n", WILL, day) == (2, ""), day
+    assert ask("the will\n", WILL, day)[0] == 2, day
 
 
 def seal(*args):
@@ -129,7 +109,7 @@ def expect_sealed(folder, size, option, day, issued):
             assert node[:4] == b64decode(receipt["marks"][level])
             node = sha256(b"\x01" + (sibling + node if receipt["position"] >> level & 1 else node + sibling)).digest()
         assert sha256(b"\x02" + day.encode() + node).hexdigest() == root
-        assert verify(document, text, day)[0] == 0
+        assert ask(document, text, day)[0] == 0
 
 
 Path("filed/2020/02/29").mkdir(parents=True)
@@ -146,8 +126,7 @@ os.symlink("filed/2020-03-01", "current")
 os.mkdir("held")
 held = os.open("held", os.O_RDONLY)
 fcntl.flock(held, fcntl.LOCK_EX)  # The run waits for this at its first batch.
-command = [PROGRAM, "seal", "leap", "current", "--day", "folder", "--ledger", "new", "--out", "held"]
-clerk = subprocess.Popen(command, stdout=subprocess.PIPE, text=True)
+clerk = start("seal", "leap", "current", "--day", "folder", "--ledger", "new", "--out", "held")
 while not Path("new/anchors.ledger").exists():  # That's begun once every day has been accepted.
     assert clerk.poll() is None
     time.sleep(0.01)

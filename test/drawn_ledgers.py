@@ -1,45 +1,17 @@
 #!/usr/bin/env python3
 """Runs the built program, $PROGRAM, on copies of a ledger that have met random mishaps."""
-import itertools, json, os, random, subprocess, zlib
-from pathlib import Path
+import itertools, random
+from copies import line, look_up, seal_into
+from ledger_lines import CRLF_LINE_BYTES, LINE_BYTES, crlf
 
-PROGRAM = os.environ["PROGRAM"]
-COPY = Path("copy/anchors.ledger")
 NUMBERS = range(1, 7)
-
-
-def run(*arguments):
-    return subprocess.run([PROGRAM, *arguments], capture_output=True, text=True, timeout=50)
-
-
-Path("batch").mkdir()
-Path("batch/deed").write_text("the deed\n")
-assert run("seal", "batch", "--ledger", "copy", "--out", "out").returncode == 0
-FIRST_LINE = COPY.read_bytes()
-receipt = json.loads(Path("out/batch/deed.receipt").read_text())
-for number in NUMBERS:
-    Path(f"receipt-{number}").write_text(json.dumps(receipt | {"entry": number}))
-
-
-def line(number):
-    """An entry with the deed's root, so that the deed gets a yes from any that's believed."""
-    fields = b"%020d" % number + FIRST_LINE[20:127]
-    return fields + b" %08x\n" % zlib.crc32(fields)
-
-
-def crlf(text):
-    return text.replace(b"\n", b"\r\n")
-
-
-def verify(number):
-    return run("verify", "batch/deed", f"receipt-{number}", "--against", "copy")
 
 
 def harm(draw, ledger):
     """Overwrites, adds or removes some bytes, often at the end of a line, or cuts off the rest."""
     line_ends = [at for at, byte in enumerate(ledger) if byte in b"\r\n"]
     at = draw.choice(line_ends) if line_ends and draw.random() < 0.5 else draw.randint(0, len(ledger))
-    junk = draw.choice([b"#", b" ", b"\r", b"\n", b"\r\n", bytes(137), bytes(138)])
+    junk = draw.choice([b"#", b" ", b"\r", b"\n", b"\r\n", bytes(LINE_BYTES), bytes(CRLF_LINE_BYTES)])
     return ledger[:at] + draw.choice([junk + ledger[at + len(junk) :], junk + ledger[at:], ledger[at + len(junk) :], b""])
 
 
@@ -57,11 +29,11 @@ def draw_any_copy(draw):
 outcomes = set()
 for seed in range(300):
     ledger = draw_any_copy(random.Random(seed))
-    COPY.write_bytes(ledger)
-    yeses = {number: done.stdout for number in NUMBERS[:4] if (done := verify(number)).returncode == 0}
-    sealing = run("seal", "batch", "--ledger", "copy", "--out", f"out-{seed}")
+    answers = {number: look_up(number, ledger) for number in NUMBERS[:4]}
+    yeses = {number: (code, text) for number, (code, text) in answers.items() if code == 0}
+    sealing, after = seal_into(ledger)
     for number, answer in yeses.items():
-        assert verify(number).stdout == answer, f"seed {seed}: entry {number} lost its yes"
+        assert look_up(number, after) == answer, f"seed {seed}: entry {number} lost its yes"
     outcomes.add((sealing.returncode, bool(yeses)))
 
 assert outcomes == set(itertools.product([0, 2], [False, True])), outcomes
@@ -78,8 +50,8 @@ def draw_lines(draw):
             (line(number), number),
             (line(number), number),
             (line(number)[:100] + b"#" + line(number)[101:], None),
-            (line(number)[: draw.randrange(136)].ljust(136) + b"\n", None),
-            (bytes(137), None),
+            (line(number)[: draw.randrange(LINE_BYTES - 1)].ljust(LINE_BYTES - 1) + b"\n", None),
+            (bytes(LINE_BYTES), None),
         ])
         ledger += text
         entries.append(entry)
@@ -105,7 +77,6 @@ def expected(entries, number):
 for seed in range(150):
     ledger, entries = draw_lines(random.Random(seed))
     for copy in ledger, crlf(ledger):
-        COPY.write_bytes(copy)
         for number in NUMBERS:
-            done, (code, words) = verify(number), expected(entries, number)
-            assert done.returncode == code and words in done.stdout + done.stderr, (seed, entries, done.stdout, done.stderr)
+            (code, text), (expected_code, words) = look_up(number, copy), expected(entries, number)
+            assert code == expected_code and words in text, (seed, entries, text)

@@ -12,3 +12,12 @@ def with_crc(fields):
 
 def make_line(number, batch_size, seconds, root=b"ab" * 32):
     return with_crc(b"%020d %020d %020d %s" % (number, batch_size, seconds, root))
+
+
+def lf(text):
+    """Leaves the line ends alone, so that a loop can try `lf` and then `crlf`."""
+    return text
+
+
+def crlf(text):
+    return text.replace(b"\n", b"\r\n")

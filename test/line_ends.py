@@ -1,20 +1,16 @@
 #!/usr/bin/env python3
 """Runs the built program, $PROGRAM, on files whose line ends changed on the way."""
-import itertools, os, subprocess, zlib
 from pathlib import Path
+from copies import NO_INTACT_ENTRY, WILL, WILL_RECEIPT, expect_entries, failure, line, lines, look_up, moved, no, seal_into, verify, yes
+from ledger_lines import crlf, lf
+from program import write
 
-PROGRAM = os.environ["PROGRAM"]
-COPY = Path("copy/anchors.ledger")
-COPY.parent.mkdir()
-
-# The owner made this ledger and these receipts. The lease was sealed with its CRLFs.
+# A ledger with three entries, of which the first is the will's. The lease was sealed with its CRLFs.
 LEDGER = b"""\
 00000000000000000001 00000000000000000002 00000000001797526800 e5bbf8a3c7b9bc5979f293907967bef361f27c0415dff25aae55e7f422bbb14a b6711e79
 00000000000000000002 00000000000000000001 00000000001797843600 0c0aaf547c1cea4c0b2235f54e4c5f468fbea99aaf9e9eb51d95640ef361f5be b694596e
 00000000000000000003 00000000000000000003 00000000001797872400 45af85f6f34fa79c778561dc37f4fd42144a7538f100e2b633cf19101f3ee2cf 208e38be
 """
-WILL = b"the will\n"
-WILL_RECEIPT = b'{"entry":1,"batch_size":2,"position":1,"salt":"tEUvcu48vDZcTBLUWF8WRQ==","siblings":["HFNth1lmPbWVrKCX6QJOVNRhoQoH5c+kpW2oYEw3TG0="],"marks":["5HoEeQ=="]}\n'
 LEASE = b"the lease\r\nof the mill\r\n"
 LEASE_RECEIPT = b"""\
 {
@@ -35,47 +31,6 @@ LEASE_RECEIPT = b"""\
 """
 NOTICE = b"a notice\n"
 NOTICE_RECEIPT = b'{"entry":4,"batch_size":1,"position":0,"salt":"PUEfbg/ViE5j1R0XrBd0Xw==","siblings":[],"marks":[],"day":"2026-12-22"}\n'
-
-
-def lf(text):
-    return text
-
-
-def crlf(text):
-    return text.replace(b"\n", b"\r\n")
-
-
-def verify(document, receipt, ledger, *options):
-    """Returns the exit code and all that's printed. No file may change."""
-    files = {Path("document"): document, Path("receipt"): receipt, COPY: ledger}
-    for path, contents in files.items():
-        path.write_bytes(contents)
-
-    command = [PROGRAM, "verify", "document", "receipt", "--against", "copy", *options]
-    done = subprocess.run(command, capture_output=True, text=True, timeout=60)
-    assert all(path.read_bytes() == contents for path, contents in files.items())
-    assert os.listdir("copy") == [COPY.name]
-    assert (done.stdout if done.returncode == 2 else done.stderr) == "", done
-    return done.returncode, done.stdout + done.stderr
-
-
-def yes(text):
-    return 0, f"yes: {text}\n"
-
-
-def no(text):
-    return 1, f"no: {text}\n"
-
-
-def failure(text):
-    return 2, f"receipts: can't read the ledger: {text}\n"
-
-
-def moved(number):
-    return failure(f"entry {number} is out of place: the file has been edited")
-
-
-NO_INTACT_ENTRY = failure("it has no intact entry, so get a fresh copy")
 
 # The ticket's cases and the other kinds of no, with each file changed or not.
 will_yes = yes("position 1 of 2 in entry 1, sealed at 2026-12-17T17:00:00.000Z")
@@ -110,32 +65,6 @@ for ends in lf, crlf:
     assert verify(WILL, ends(WILL_RECEIPT.ljust(1 << 20, b"\n")), LEDGER) == will_yes
     for receipt in WILL_RECEIPT.ljust((1 << 20) + 1, b"\n"), b"\n" * ((1 << 20) + 1):
         assert verify(WILL, ends(receipt), LEDGER) == no("that isn't a valid receipt: it's too large")
-
-
-def line(number):
-    """An entry with the will's root, so that the will gets a yes from any that's believed."""
-    fields = b"%020d" % number + LEDGER[20:127]
-    return fields + b" %08x\n" % zlib.crc32(fields)
-
-
-def lines(*numbers):
-    return b"".join(map(line, numbers))
-
-
-def look_up(number, ledger):
-    return verify(WILL, WILL_RECEIPT.replace(b'"entry":1', b'"entry":%d' % number), ledger)
-
-
-def expect_entries(ledger, outcomes, first=1):
-    """Each letter is for one entry: y for a yes, d for damaged, n for no such entry and e for none at all."""
-    for number, outcome in enumerate(outcomes, first):
-        assert look_up(number, ledger) == {
-            "y": yes(f"position 1 of 2 in entry {number}, sealed at 2026-12-17T17:00:00.000Z"),
-            "d": failure(f"entry {number} is damaged"),
-            "n": no(f"this ledger has no entry {number}"),
-            "e": NO_INTACT_ENTRY,
-        }[outcome], (number, outcomes, ledger)
-
 
 # A line that was damaged before the copy was made, even by gaining or losing an LF, fails alone.
 for harm in [
@@ -241,34 +170,20 @@ assert look_up(139, crlf(line(1)) + lines(1, *range(2, 139)) + crlf(line(139))) 
 assert look_up(138, lines(1, *range(1, 138)) + crlf(line(138))) == failure("entry 138 is damaged")
 
 # For seal, a line that ends in CRLF still isn't intact, and what it adds ends in LF.
-Path("batch").mkdir()
-Path("batch/will").write_bytes(WILL)
-Path("out").mkdir()
-SEAL = [PROGRAM, "seal", "batch", "--ledger", "copy", "--out", "out"]
 for ledger, last_entry, message in [
     (crlf(LEDGER), None, "CRLF"),
     (crlf(line(1)), line(1), "entry 1 is missing or changed"),
     (line(1), crlf(line(1)), "isn't exactly one intact line"),
 ]:
-    COPY.write_bytes(ledger)
     if last_entry:
-        Path("out/.last-entry").write_bytes(last_entry)
-    done = subprocess.run(SEAL, capture_output=True, text=True, timeout=60)
-    assert done.returncode == 2 and message in done.stderr and COPY.read_bytes() == ledger, done
+        write("out/.last-entry", last_entry)
+    done, after = seal_into(ledger, "out")
+    assert done.returncode == 2 and message in done.stderr and after == ledger, done
 
-Path("out/.last-entry").write_bytes(line(1))
-subprocess.run(SEAL, check=True, capture_output=True, timeout=60)
-assert all(b"\r" not in path.read_bytes() for path in [COPY, Path("out/.last-entry"), Path("out/batch/will.receipt")])
-
-outs = (f"out-{n}" for n in itertools.count())
-
-
-def seal_into(ledger):
-    """Seals with a new output folder. Returns the run, and the ledger as it left it."""
-    COPY.write_bytes(ledger)
-    done = subprocess.run([*SEAL[:-1], next(outs)], capture_output=True, text=True, timeout=60)
-    return done, COPY.read_bytes()
-
+write("out/.last-entry", line(1))
+done, after = seal_into(line(1), "out")
+assert done.returncode == 0, done
+assert b"\r" not in after + Path("out/.last-entry").read_bytes() + Path("out/batch/will.receipt").read_bytes()
 
 # Seal refuses a CRLF copy, however short, damaged or torn. The first is the ticket's.
 DEED_LEDGER = b"00000000000000000001 00000000000000000002 00000000001797267600 c6f2e9c71920d0b44f83d1ce26527f31662656e99b8bf2603300badee648eb64 7c932e37\r\n"
