@@ -40,6 +40,10 @@ def failure(text):
     return 2, f"receipts: can't read the ledger: {text}\n"
 
 
+def damaged(number):
+    return failure(f"entry {number} is damaged")
+
+
 def moved(number):
     return failure(f"entry {number} is out of place: the file has been edited")
 
@@ -65,7 +69,7 @@ def expect_entries(ledger, outcomes, first=1):
     for number, outcome in enumerate(outcomes, first):
         assert look_up(number, ledger) == {
             "y": yes(f"position 1 of 2 in entry {number}, sealed at 2026-12-17T17:00:00.000Z"),
-            "d": failure(f"entry {number} is damaged"),
+            "d": damaged(number),
             "n": no(f"this ledger has no entry {number}"),
             "e": NO_INTACT_ENTRY,
         }[outcome], (number, outcomes, ledger)

@@ -4,6 +4,13 @@ import zlib
 LINE_BYTES = 137  # including the LF
 CRLF_LINE_BYTES = LINE_BYTES + 1
 
+# A CRLF line is one byte longer, so after LINE_BYTES of them the extra CRs add up to a whole line.
+# This is the first line after that. It begins just where an LF file's next line would.
+ALIGNED = LINE_BYTES + 1
+
+# What a seal added to a file that was one byte into a line, as one with a single CRLF line is.
+PADDING = b" " * (LINE_BYTES - 2) + b"\n"
+
 
 def with_crc(fields):
     """Finishes a line that has all of its other fields."""
