@@ -1,5 +1,9 @@
+import codec
+import crc
 import file_details
 import system { FakeDisk }
+import ./ledger_line { max_seconds }
+import ./receipts { Anchor, EntryNumber }
 
 with Fs, Disk, FileInfo, FileControl = FakeDisk.new()
 
@@ -8,7 +12,8 @@ const tuesday_line = "00000000000000000002 00000000000000000002 0000000000179913
 
 fn tuesday() -> Entry {
   var root = [u8(0); 32]
-  for i, byte in codec.from_hex(tuesday_line[63..127]) else panic("it's hex") { root[i] = byte }
+  root_field = tuesday_line.split(' ').list()[3]
+  for i, byte in codec.from_hex(root_field) else panic("it's hex") { root[i] = byte }
   Entry {
     number: 2,
     anchor: Anchor { root, batch_size: 2 },
@@ -70,6 +75,14 @@ test "so is a number that no ledger can hold, even under a good CRC" {
   )
   fields = "{numbers} {"ab".repeat(32)}"
   expect_damaged("{fields} {Int(crc.crc32(0, fields)).hex(8)}\n")
+}
+
+test "so is a root of another size, even if the line's own size is right" {
+  (zeros, root_bytes) = each((17, 33), (21, 31))
+  fields = "{"0".repeat(zeros)}1 {1.zero_pad(20)} {0.zero_pad(20)} {"ab".repeat(root_bytes)}"
+  line = "{fields} {Int(crc.crc32(0, fields)).hex(8)}\n"
+  expect line.size == line_bytes
+  expect_damaged(line)
 }
 
 type Obstacle = denied | folder | broken_link

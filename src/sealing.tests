@@ -8,6 +8,7 @@ import system { FakeDisk }
 import unix
 import ./connections { ConnectionError }
 import ./ledger { KnownEntries, Session }
+import ./ledger_line { line_of }
 import ./receipt_names { NameError }
 import ./receipts { Receipt }
 
@@ -52,7 +53,7 @@ test "the ledger confirms the root before any receipt file appears" {
 
 test "the entry is recorded before any receipt file appears" {
   entry = seal_day()
-  expect Fs.files[".last-entry"] == last_entry.line_of(entry).bytes
+  expect Fs.files[".last-entry"] == line_of(entry).bytes
   expect before Fs.mkdir(_, _) { Disk.publish called }
 }
 
@@ -91,7 +92,7 @@ test "an entry that isn't after the recorded one is neither recorded nor given r
     expect seal_day() fails SealError.number_taken(1, recorded.number)
   }
 
-  expect Fs.files[".last-entry"] == last_entry.line_of(recorded).bytes and not io.exists("out")
+  expect Fs.files[".last-entry"] == line_of(recorded).bytes and not io.exists("out")
 }
 
 test "without a confirmation, nothing is written" {

@@ -1,17 +1,24 @@
 //! The format of a ledger's line. All lines have the same size, and line n holds entry n:
 //!
 //!     NUMBER BATCH_SIZE UNIX_SECONDS ROOT CRC32
+//!
+//! ../ledger_line.stet has the same format and limits, for .last-entry, and says why both are
+//! needed. test/line_format.py keeps the two in step.
 
 use crate::Result;
 use crate::stet::{Anchor, Entry};
 use std::ops::RangeInclusive;
 use std::time::{Duration, UNIX_EPOCH};
 
-pub const NUMBER_DIGITS: usize = 20;
-pub const LINE_BYTES: usize = NUMBER_DIGITS + 1 + 20 + 1 + 20 + 1 + 64 + 1 + 8 + 1;
+pub const NUMBER_DIGITS: usize = 20; // in each of the three numbers
+const ROOT_DIGITS: usize = 64;
+const CRC_DIGITS: usize = 8;
+
+/// Each field has a space after it, or the LF.
+pub const LINE_BYTES: usize = 3 * (NUMBER_DIGITS + 1) + (ROOT_DIGITS + 1) + (CRC_DIGITS + 1);
 
 // Stet panics at an entry that doesn't fit its types, so a line outside these counts as damaged.
-const BATCH_SIZES: RangeInclusive<usize> = 1..=1 << 56;
+const BATCH_SIZES: RangeInclusive<usize> = 1..=1 << 56; // as in receipts.BatchSize
 const MAX_SECONDS: u64 = 253_402_300_799; // the end of the year 9999
 
 /// The offset of an entry's line. For a huge number, that's beyond any file.
@@ -28,8 +35,8 @@ pub fn format_line(entry: &Entry) -> String {
     let Entry { number, anchor: Anchor { root, batch_size }, sealed_at } = entry;
     let seconds = sealed_at.duration_since(UNIX_EPOCH).expect("no entry is before 1970").as_secs();
     let root: String = root.iter().map(|byte| format!("{byte:02x}")).collect();
-    let fields = format!("{number:020} {batch_size:020} {seconds:020} {root}");
-    format!("{fields} {:08x}\n", crc32(fields.as_bytes()))
+    let fields = format!("{number:0NUMBER_DIGITS$} {batch_size:0NUMBER_DIGITS$} {seconds:0NUMBER_DIGITS$} {root}");
+    format!("{fields} {:0CRC_DIGITS$x}\n", crc32(fields.as_bytes()))
 }
 
 pub fn parse_line(line: &[u8]) -> Option<Entry> {
@@ -39,7 +46,7 @@ pub fn parse_line(line: &[u8]) -> Option<Entry> {
     let seconds = fields.next()?.parse().ok().filter(|&seconds| seconds <= MAX_SECONDS)?;
     let sealed_at = UNIX_EPOCH + Duration::from_secs(seconds);
     let digits = fields.next()?;
-    let mut root = [0; 32];
+    let mut root = [0; ROOT_DIGITS / 2];
     for (index, byte) in root.iter_mut().enumerate() {
         *byte = u8::from_str_radix(digits.get(2 * index..2 * index + 2)?, 16).ok()?;
     }
